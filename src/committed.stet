@@ -1,0 +1,191 @@
+// The committed state, and the only ways to change it. Nothing here touches a file.
+import sorted { SortedMap }
+import ./entry { Change, Id, Number, Record, Seq }
+import ./index { Conflict, Pair, has_number }
+
+pub type State {
+  pub readonly records: Map<Id, Record>,
+  pub readonly holders: SortedMap<Number, Id>,  // The index, in order of number.
+  pub readonly seq: Seq,
+}
+  claim @holders.is_valid()
+  // The index matches the records.
+  claim every number: Number, id: Id {
+    (@holders.get(number) == id) == has_number(@records.get(id), number)
+  }
+  // No two committed entries hold the same number.
+  claim every number: Number, a: Id, b: Id {
+    if has_number(@records.get(a), number) and has_number(@records.get(b), number) { a == b }
+  }
+
+// The new record, or none for a deletion, of each ID whose record changes.
+pub type NetChanges = Map<Id, Record?>
+
+// An acceptance gives the resulting records by how they differ from the committed ones, so that a
+// check takes time for the changes alone.
+pub type Verdict = accepted(NetChanges) | refused(Conflict)
+
+// The record of `id` after applying the changes in order.
+pub spec fn applied(records: Map<Id, Record>, changes: [Change], id: Id) -> Record? {
+  last = changes.last() else return records.get(id)
+  if last.id == id { last.record } else { applied(records, changes[..changes.size - 1], id) }
+}
+
+// `id` holds the number after the changes.
+pub spec fn holds(records: Map<Id, Record>, changes: [Change], id: Id, number: Number) -> Bool {
+  has_number(applied(records, changes, id), number)
+}
+
+// No two IDs hold the same number after the changes.
+pub spec fn leaves_unique(records: Map<Id, Record>, changes: [Change]) -> Bool {
+  every number: Number, a: Id, b: Id {
+    if holds(records, changes, a, number) and holds(records, changes, b, number) { a == b }
+  }
+}
+
+// The conflict names the least number that's held twice after the changes, and its two lowest
+// holders in ascending order.
+pub spec fn is_least_conflict(
+  records: Map<Id, Record>,
+  changes: [Change],
+  found: Conflict,
+) -> Bool {
+  found.first < found.second
+    and holds(records, changes, found.first, found.number)
+    and holds(records, changes, found.second, found.number)
+    and (every id: Id {
+      if holds(records, changes, id, found.number) { id == found.first or id >= found.second }
+    })
+    and every number: Number, a: Id, b: Id {
+      if a != b and holds(records, changes, a, number) and holds(records, changes, b, number) {
+        found.number <= number
+      }
+    }
+}
+
+// The record of `id` after the net changes.
+pub spec fn resulting(records: Map<Id, Record>, net: NetChanges, id: Id) -> Record? {
+  if net.get(id) is some(record) { record } else { records.get(id) }
+}
+
+pub fn State.empty() -> State {
+  claim result.records.is_empty() and result.seq == 0
+
+  State { records: Map(), holders: SortedMap.new(), seq: 0 }
+}
+
+// Builds the index for saved records. Returns none if two of them hold the same number.
+pub fn State.restore(take records: Map<Id, Record>, seq: Seq) -> State? {
+  claim (result is not none) == leaves_unique(old records, [])
+  claim if result is some(state) { identical(state.records, old records) and state.seq == seq }
+
+  pairs = index.pairs_of(records)
+  if index.least_conflict(pairs) is not none { return none }
+
+  var holders = SortedMap<Number, Id>.new()
+  for at, (number, id) in pairs {
+    invariant holders.is_valid()
+    invariant every held: Number, holder: Id {
+      (holders.get(held) == holder) == pairs[..at].has((held, holder))
+    }
+
+    _ = holders.put(number, id)
+  }
+
+  State { records, holders, seq }
+}
+
+// The commit check. A later change to an ID replaces an earlier one.
+pub fn State.check(self, changes: [Change]) -> Verdict {
+  // P1: It accepts exactly when no two IDs end up with the same number.
+  claim (result is :accepted(_)) == leaves_unique(@records, changes)
+
+  // P1: An acceptance gives the resulting records.
+  claim if result is :accepted(net) {
+    every id: Id {
+      resulting(@records, net, id) == applied(@records, changes, id)
+    }
+  }
+
+  // R7: It names just the IDs whose record differs.
+  claim if result is :accepted(net) {
+    every id: Id {
+      net.has(id) == (applied(@records, changes, id) != @records.get(id))
+    }
+  }
+
+  // P2: A refusal gives the least conflict.
+  claim if result is :refused(conflict) { is_least_conflict(@records, changes, conflict) }
+
+  net = net_changes(@records, changes)
+  if index.least_conflict(@pairs_at_risk(net)) is some(conflict) { return :refused(conflict) }
+  :accepted(net)
+}
+
+fn net_changes(records: Map<Id, Record>, changes: [Change]) -> NetChanges {
+  claim every id: Id {
+    resulting(records, result, id) == applied(records, changes, id)
+  }
+
+  claim every id: Id {
+    result.has(id) == (applied(records, changes, id) != records.get(id))
+  }
+
+  var net = NetChanges()
+  for at, change in changes {
+    invariant every id: Id {
+      resulting(records, net, id) == applied(records, changes[..at], id)
+    }
+
+    invariant every id: Id {
+      net.has(id) == (resulting(records, net, id) != records.get(id))
+    }
+
+    if change.record == records.get(change.id) {
+      _ = net.swap_remove(change.id)
+    } else {
+      net[change.id] = change.record
+    }
+  }
+
+  net
+}
+
+// Returns, sorted, the resulting pairs of each number that the changes give out. The committed
+// numbers are unique, so no other number can end up with two holders.
+fn State.pairs_at_risk(self, net: NetChanges) -> List<Pair> {
+  claim every j in 0..result.size {
+    every i in 0..j { result[i] <= result[j] }
+  }
+
+  claim every pair in result { has_number(resulting(@records, net, pair.1), pair.0) }
+  claim every number: Number, a: Id, b: Id {
+    if a != b
+        and has_number(resulting(@records, net, a), number)
+        and has_number(resulting(@records, net, b), number) {
+      result.has((number, a))
+    }
+  }
+
+  var pairs = List<Pair>()
+  for id, record in net {
+    invariant every pair in pairs { has_number(resulting(@records, net, pair.1), pair.0) }
+    invariant every number: Number, done: Id {
+      if net.has(done)
+          and not _rest.has(done)
+          and has_number(resulting(@records, net, done), number) {
+        pairs.has((number, done))
+          and (if @holders.get(number) is some(holder) {
+            net.has(holder) or pairs.has((number, holder))
+          })
+      }
+    }
+
+    number = record?.number else continue
+    pairs.push((number, id))
+    if @holders.get(number) is some(holder) and not net.has(holder) { pairs.push((number, holder)) }
+  }
+
+  pairs.sort()
+  pairs
+}
