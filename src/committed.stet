@@ -1,6 +1,6 @@
 // The committed state, and the only ways to change it. Nothing here touches a file.
 import sorted { SortedMap }
-import ./entry { Change, Id, Number, Record, Seq }
+import ./entry { Change, Id, Number, Record, Seq, max_seq }
 import ./index { Conflict, Pair, has_number }
 
 pub type State {
@@ -25,6 +25,9 @@ pub type NetChanges = Map<Id, Record?>
 // check takes time for the changes alone.
 pub type Verdict = accepted(NetChanges) | refused(Conflict)
 
+// How a commit ends. `full` means that it needs a SEQ and there's none left.
+pub type Outcome = done | duplicate(Conflict) | full
+
 // The record of `id` after applying the changes in order.
 pub spec fn applied(records: Map<Id, Record>, changes: [Change], id: Id) -> Record? {
   last = changes.last() else return records.get(id)
@@ -41,6 +44,10 @@ pub spec fn leaves_unique(records: Map<Id, Record>, changes: [Change]) -> Bool {
   every number: Number, a: Id, b: Id {
     if holds(records, changes, a, number) and holds(records, changes, b, number) { a == b }
   }
+}
+
+pub spec fn changes_nothing(records: Map<Id, Record>, changes: [Change]) -> Bool {
+  every id: Id { applied(records, changes, id) == records.get(id) }
 }
 
 // The conflict names the least number that's held twice after the changes, and its two lowest
@@ -120,6 +127,123 @@ pub fn State.check(self, changes: [Change]) -> Verdict {
   net = net_changes(@records, changes)
   if index.least_conflict(@pairs_at_risk(net)) is some(conflict) { return :refused(conflict) }
   :accepted(net)
+}
+
+// The commit step. If the records would change, `save` first gets the new SEQ and the net changes,
+// and they only become current if it succeeds.
+pub fn State.commit<E>(edit self, changes: [Change], save: fn(Seq, NetChanges) fails E) -> Outcome {
+  spec was = old self
+
+  // P3: It refuses exactly when the check does, and with the same conflict.
+  claim if succeeds {
+    (result is :duplicate(_)) == not leaves_unique(was.records, changes)
+  }
+
+  claim if succeeds and result is :duplicate(conflict) {
+    is_least_conflict(was.records, changes, conflict)
+  }
+
+  // P3: A refusal leaves the state unchanged, as does a failed save.
+  claim if fails or result is not :done { identical(self, was) }
+
+  // P3: Otherwise the records are those from applying the changes.
+  claim if succeeds and result is :done {
+    every id: Id { @records.get(id) == applied(was.records, changes, id) }
+  }
+
+  // P3: SEQ rises by one exactly when the records differ from before.
+  claim if succeeds and result is :done {
+    @seq == if changes_nothing(was.records, changes) { was.seq } else { was.seq + 1 }
+  }
+
+  // It's only full if it needs a SEQ past the limit.
+  claim if succeeds and result is :full {
+    was.seq == 999_999_999_999_999_999 and not changes_nothing(was.records, changes)
+  }
+
+  match @check(changes) {
+    :refused(conflict) => return :duplicate(conflict)
+    :accepted(net) => if not net.is_empty() {
+      if @seq == max_seq { return :full }
+      save(@seq + 1, net)
+      @advance(net)
+    }
+  }
+
+  :done
+}
+
+// Applies a line of the log, which takes the next SEQ even if it leaves the records as they were.
+// Returns false if R11 rules the line out.
+pub fn State.replay(edit self, changes: [Change]) -> Bool {
+  require @seq < max_seq
+  spec was = old self
+
+  claim result
+    == (changes.size > 0
+      and (every change in changes { change.record is not none or was.records.has(change.id) })
+      and leaves_unique(was.records, changes))
+
+  claim if result {
+    @seq == was.seq + 1 and every id: Id { @records.get(id) == applied(was.records, changes, id) }
+  } else {
+    identical(self, was)
+  }
+
+  if changes.is_empty() { return false }
+  if changes.any(change => change.record is none and not @records.has(change.id)) { return false }
+  :accepted(net) = @check(changes) else return false
+  @advance(net)
+  true
+}
+
+// Makes accepted changes current, under the next SEQ.
+fn State.advance(edit self, net: NetChanges) {
+  require @seq < max_seq
+  proved require every number: Number, a: Id, b: Id {
+    if has_number(resulting(@records, net, a), number)
+        and has_number(resulting(@records, net, b), number) {
+      a == b
+    }
+  }
+
+  claim every id: Id { @records.get(id) == resulting(old @records, net, id) }
+  claim @seq == old @seq + 1
+
+  spec before = @records
+
+  // Every old number is freed before any is given out, since two entries may be swapping theirs.
+  for id, _ in net {
+    invariant @holders.is_valid()
+    invariant every number: Number, holder: Id {
+      (@holders.get(number) == holder)
+        == (has_number(before.get(holder), number) and (not net.has(holder) or _rest.has(holder)))
+    }
+
+    if @records.get(id)?.number is some(number) { _ = @holders.remove(number) }
+  }
+
+  for id, change in net {
+    invariant @holders.is_valid()
+    invariant every other: Id {
+      @records.get(other)
+        == if _rest.has(other) { before.get(other) } else { resulting(before, net, other) }
+    }
+
+    invariant every number: Number, holder: Id {
+      (@holders.get(number) == holder)
+        == (has_number(resulting(before, net, holder), number) and not _rest.has(holder))
+    }
+
+    if change is some(record) {
+      if record.number is some(number) { _ = @holders.put(number, id) }
+      @records[id] = record
+    } else {
+      _ = @records.swap_remove(id)
+    }
+  }
+
+  @seq += 1
 }
 
 fn net_changes(records: Map<Id, Record>, changes: [Change]) -> NetChanges {
