@@ -1,0 +1,93 @@
+// The bytes of the data files, and the checks that R11 makes of them. Nothing here touches a file.
+import crc
+import ./committed { NetChanges, State }
+import ./entry { Change, Id, Number, Record, Seq, parse_id, parse_integer, parse_seq, parse_title }
+
+pub type Damage = log_line(Int)
+
+Damage is Shown {
+  fn text(self) -> LogLine {
+    match self {
+      :log_line(line_number) => "damaged log line {line_number}"
+    }
+  }
+}
+
+fn checksum_text(checksum: u32) -> Text { Int(checksum).hex(8) }
+
+fn entry_fields(id: Id, record: Record) -> Text { "{id}\t{record.number_text()}\t{record.title}" }
+
+// Unlike a person's number, a saved one has to be in capitals already.
+fn parse_record(number: Str, title: Str) -> Record? {
+  assigned: Number? = if number == entry.unassigned { none } else { try Number.of(number) }
+  Record { number: assigned, title: try parse_title(title) }
+}
+
+// The log's line for a commit, with its LF.
+pub fn log_line(seq: Seq, net: NetChanges) -> Text {
+  var line = "T\t{seq}\t{net.size}"
+  for id in net.keys().sorted() {
+    line.add(if net[id] is some(record) { "\tP\t{entry_fields(id, record)}" } else { "\tD\t{id}" })
+  }
+
+  checksum = crc.crc32(0, line)
+  line.add("\t{checksum_text(checksum)}\n")
+  line
+}
+
+data LoggedCommit { seq: Seq, changes: List<Change> }
+
+// Returns none unless the line, without its LF, has the right form, values and CRC.
+fn parse_log_line(line: [u8]) -> LoggedCommit? {
+  (body, checksum) = (try line.utf8()).cut_last('\t')
+  if checksum != checksum_text(crc.crc32(0, body)) { return none }
+
+  var fields = body.split('\t')
+  if fields.next() != "T" { return none }
+  seq = try parse_seq(try fields.next())
+  count = try parse_integer(try fields.next())
+
+  var changes = List<Change>()
+  while fields.next() is some(kind) {
+    id = try parse_id(try fields.next())
+    if changes.last() is some(previous) and previous.id >= id { return none }
+    record: Record? = match kind {
+      "P" => try parse_record(try fields.next(), try fields.next())
+      "D" => none
+      else => return none
+    }
+
+    changes.push(Change { id, record })
+  }
+
+  if changes.size != count { return none }
+  LoggedCommit { seq, changes }
+}
+
+// Replays a log over the base's state, a whole line at a time.
+pub type LogReader { state: State, last_seq: Seq? = none, line_count: Int = 0 }
+
+pub fn LogReader.new(take base: State) -> LogReader { LogReader { state: base } }
+
+pub fn LogReader.add_line(edit self, line: [u8]) {
+  @line_count += 1
+  damage = Damage.log_line(@line_count)
+  LoggedCommit { seq, changes } = parse_log_line(line) else fail damage
+
+  is_in_sequence = if @last_seq is some(last) {
+    seq == last + 1
+  } else {
+    1 <= seq <= @state.seq + 1
+  }
+
+  if not is_in_sequence { fail damage }
+  @last_seq = seq
+
+  // A kill during a checkpoint can leave lines that the base already has.
+  if seq > @state.seq and not @state.replay(changes) { fail damage }
+}
+
+pub fn LogReader.finish(take self) -> State {
+  if @last_seq is some(last) and last < @state.seq { fail Damage.log_line(@line_count) }
+  @state
+}

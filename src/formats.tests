@@ -1,0 +1,84 @@
+// A log line with the right CRC. Its fields are given with spaces between them.
+fn signed(fields: Str) -> Text {
+  body = fields.replace(" ", "\t")
+  "{body}\t{checksum_text(crc.crc32(0, body))}"
+}
+
+fn replayed(base_seq: Seq, lines: [Text]) -> State {
+  var reader = LogReader.new(State.restore(Map(), base_seq) else panic("it's empty"))
+  for line in lines { reader.add_line(signed(line)) }
+  reader.finish()
+}
+
+expect checksum_text(crc.crc32(0, "123456789")) == "cbf43926"
+
+test "a log line has its changes by ascending ID" {
+  var net = NetChanges()
+  net[10] = Record { number: "B-1", title: "Fougère" }
+  net[2] = none
+  net[4] = Record { number: none, title: "Late  entry" }
+  expect log_line(3, net) == "T\t3\t3\tD\t2\tP\t4\t-\tLate  entry\tP\t10\tB-1\tFougère\t4eb975b2\n"
+}
+
+test "a log line reads back" (seq: Seq, net: NetChanges) {
+  changes = net.keys().sorted().map(id => Change { id, record: net[id] })
+  expect parse_log_line(log_line(seq, net).trim_suffix("\n")) == LoggedCommit { seq, changes }
+}
+
+test "a line with any byte changed is refused" {
+  line = signed("T 1 2 P 1 A x D 2")
+  expect parse_log_line(line) is not none
+  for at in 0..line.size {
+    for flipped in 1..=255 {
+      var damaged = copy line.bytes
+      damaged[at] ^= u8(flipped)
+      expect parse_log_line(damaged) is none
+    }
+  }
+}
+
+test "a line of the wrong form is damage, even if its CRC is right and the base has it" {
+  line = each(
+    "",
+    "T",
+    "T 1",
+    "X 1 1 D 1",
+    "T 01 1 D 1",
+    "T 1 01 D 1",
+    "T 1 2 D 1",
+    "T 1 0 D 1",
+    "T 1 99999999999999999999 D 1",
+    "T 1 1 D 0",
+    "T 1 1 D 1 ",
+    "T 1 1 X 1",
+    "T 1 2 D 2 D 1",
+    "T 1 2 D 1 D 1",
+    "T 1 1 P 1 A",
+    "T 1 1 P 1 A ",
+    "T 1 1 P 1 a x",
+    "T 1 1 P 1  x",
+    "T 1 1 P 1 A x\r",
+  )
+
+  expect replayed(each(0, 1), [line]) fails :log_line(1)
+}
+
+test "lines that the base has are skipped, whatever they change" {
+  state = replayed(7, ["T 5 0", "T 6 1 D 9", "T 7 2 P 1 A x P 2 A x", "T 8 1 P 3 A x"])
+  expect state.seq == 8 and state.records.keys() == [3]
+}
+
+test "an applied line has a change, deletes only what exists and leaves numbers unique" {
+  line = each("T 2 0", "T 2 1 D 9", "T 2 1 P 2 A x")
+  expect replayed(0, ["T 1 1 P 1 A x", line]) fails :log_line(2)
+}
+
+test "the log's SEQs are consecutive, and meet the base's" {
+  expect replayed(7, []).seq == 7
+  expect replayed(7, ["T 8 1 P 1 A x"]).seq == 8
+  expect replayed(7, ["T 9 1 P 1 A x"]) fails :log_line(1)
+  expect replayed(0, ["T 0 1 P 1 A x"]) fails :log_line(1)
+  expect replayed(7, ["T 7 0", each("T 7 0", "T 9 1 P 1 A x")]) fails :log_line(2)
+  expect replayed(7, ["T 5 0", "T 6 0"]) fails :log_line(2)
+  expect replayed(entry.max_seq, ["T 1000000000000000000 1 P 1 A x"]) fails :log_line(1)
+}
