@@ -3,11 +3,12 @@ import crc
 import ./committed { NetChanges, State }
 import ./entry { Change, Id, Number, Record, Seq, parse_id, parse_integer, parse_seq, parse_title }
 
-pub type Damage = log_line(Int)
+pub type Damage = base | log_line(Int)
 
 Damage is Shown {
   fn text(self) -> LogLine {
     match self {
+      :base => "damaged base"
       :log_line(line_number) => "damaged log line {line_number}"
     }
   }
@@ -90,4 +91,69 @@ pub fn LogReader.add_line(edit self, line: [u8]) {
 pub fn LogReader.finish(take self) -> State {
   if @last_seq is some(last) and last < @state.seq { fail Damage.log_line(@line_count) }
   @state
+}
+
+const base_piece_bytes = 65_536
+
+// Passes the bytes of a base to `add`, a piece at a time.
+pub fn write_base<E>(state: State, add: fn([u8]) fails E) {
+  var piece = "B\t{state.seq}\t{state.records.size}\n", checksum: u32 = 0
+  for id in state.records.keys().sorted() {
+    piece.add("E\t{entry_fields(id, state.records[id])}\n")
+    if piece.size >= base_piece_bytes {
+      checksum = crc.crc32(checksum, piece)
+      add(piece)
+      piece.clear()
+    }
+  }
+
+  checksum = crc.crc32(checksum, piece)
+  piece.add("Z\t{checksum_text(checksum)}\n")
+  add(piece)
+}
+
+data BaseHeader { seq: Seq, entry_count: Int }
+
+fn parse_base_header(line: Str) -> BaseHeader? {
+  ["B", seq, count] = line.split('\t').list() else return none
+  BaseHeader { seq: try parse_seq(seq), entry_count: try parse_integer(count) }
+}
+
+fn parse_base_entry(line: Str) -> (Id, Record)? {
+  ["E", id, number, title] = line.split('\t').list() else return none
+  (try parse_id(id), try parse_record(number, title))
+}
+
+// Reads a base, a whole line at a time.
+pub type BaseReader {
+  header: BaseHeader? = none,
+  records: Map<Id, Record> = Map(),
+  last_id: Id? = none,
+  checksum: u32 = 0,
+  has_ended: Bool = false,
+}
+
+pub fn BaseReader.new() -> BaseReader { BaseReader {} }
+
+pub fn BaseReader.add_line(edit self, line: [u8]) {
+  text = line.utf8() else fail Damage.base
+  if @header is none {
+    @header = parse_base_header(text) else fail Damage.base
+  } else if @header?.entry_count != @records.size {
+    (id, record) = parse_base_entry(text) else fail Damage.base
+    if @last_id is some(last) and last >= id { fail Damage.base }
+    @records[id] = record
+    @last_id = id
+  } else {
+    if @has_ended or text != "Z\t{checksum_text(@checksum)}" { fail Damage.base }
+    @has_ended = true
+  }
+
+  @checksum = crc.crc32(crc.crc32(@checksum, line), "\n")
+}
+
+pub fn BaseReader.finish(take self) -> State {
+  header = @header else fail Damage.base
+  if not @has_ended { fail Damage.base }
+  State.restore(@records, header.seq) else fail Damage.base
 }

@@ -82,3 +82,72 @@ test "the log's SEQs are consecutive, and meet the base's" {
   expect replayed(7, ["T 5 0", "T 6 0"]) fails :log_line(2)
   expect replayed(entry.max_seq, ["T 1000000000000000000 1 P 1 A x"]) fails :log_line(1)
 }
+
+fn base_bytes(state: State) -> List<u8> {
+  var bytes = List<u8>()
+  write_base(state, piece => bytes.extend(piece))
+  bytes
+}
+
+fn read_base(bytes: [u8]) -> State {
+  var reader = BaseReader.new()
+  for line in (bytes.strip_suffix("\n") else panic("a base ends in LF")).split('\n') {
+    reader.add_line(line)
+  }
+
+  reader.finish()
+}
+
+// A base with the right CRC. Its fields are given with spaces between them, and lines with commas.
+fn signed_base(lines: Str) -> Text {
+  body = lines.replace(" ", "\t").replace(",", "\n") + "\n"
+  "{body}Z\t{checksum_text(crc.crc32(0, body))}\n"
+}
+
+test "a base has its entries by ascending ID" {
+  var records = Map<Id, Record>()
+  records[10] = Record { number: "B-1", title: "Fougère" }
+  records[4] = Record { number: none, title: "Late  entry" }
+  expect base_bytes(State.restore(records, 7) else panic("they're unique"))
+    == "B\t7\t2\nE\t4\t-\tLate  entry\nE\t10\tB-1\tFougère\nZ\t1a71a788\n".bytes
+}
+
+test "a base reads back, even one of several pieces" {
+  var records = Map<Id, Record>()
+  for id in 1..=each(0, 1, 1000) {
+    records[id] = Record { number: "N{id}", title: "x".repeat(200) }
+  }
+
+  state = read_base(base_bytes(State.restore(records, entry.max_seq) else panic("they're unique")))
+  expect state.records == records and state.holders.size == records.size
+  expect state.seq == entry.max_seq
+}
+
+test "a base of the wrong form is damage, even if its CRC is right" {
+  lines = each(
+    "B 1",
+    "B 1 0 ",
+    "B 01 0",
+    "B 1000000000000000000 0",
+    "B 1 1",
+    "B 1 0,E 1 A x",
+    "B 1 0,B 1 0",
+    "B 1 1,E 1 a x",
+    "B 1 1,E 1 A x y",
+    "B 1 2,E 2 A x,E 1 B x",
+    "B 1 1,E 1 A x,E 1 B x",
+    "B 1 2,E 1 A x,E 1 B x",
+    "B 1 2,E 1 A x,E 2 A x",
+  )
+
+  expect read_base(signed_base(lines)) fails :base
+}
+
+test "a base is damaged unless it ends with its CRC" {
+  good = signed_base("B 1 1,E 1 A x")
+  expect read_base(good) succeeds
+  expect read_base(good.replace("x", "y")) fails :base
+  expect read_base("B\t1\t0\n") fails :base
+  expect read_base(good + "\n") fails :base
+  expect read_base(signed_base(good.trim_suffix("\n"))) fails :base
+}
