@@ -1,0 +1,144 @@
+// The folder and its data files. This is the only module that touches them.
+import file_details
+import io
+import system
+import ./committed { NetChanges, State }
+import ./entry { Seq }
+import ./formats { BaseReader, Damage, LogReader }
+
+// The path isn't a folder, and can't be made one.
+pub data BadFolder {}
+
+BadFolder is Shown {
+  fn text(self) -> LogLine { "bad folder" }
+}
+
+// The data file that couldn't be read, written or forced.
+pub type IoFailure = log | base | new_base
+
+IoFailure is Shown {
+  fn text(self) -> LogLine {
+    match self {
+      :log => "io log"
+      :base => "io base"
+      :new_base => "io base.new"
+    }
+  }
+}
+
+pub unique type Folder {
+  path: Path,
+  // The log isn't opened for writing until it has to be, so a run that only reads creates no file.
+  log: io.File? = none,
+  log_size: Size,  // Where the log's last whole line ends.
+  // After a failed write, what the files hold isn't known, so nothing more is written to them.
+  failure: IoFailure? = none,
+}
+
+pub data Opened { folder: Folder, state: State, torn_bytes: Size }
+
+// Creates the folder if it's absent, and recovers the committed state from it (R11, R12).
+pub fn open(path: Path) -> Opened {
+  // No file is changed until all the checks have passed.
+  claim before Folder.tidy(_, _) { LogReader.finish returned _ }
+  claim never uses files except [files.read, make_if_absent, Folder.tidy]
+
+  make_if_absent(path)
+  base = read_base(path) catch io.Error(_) { fail IoFailure.base }
+
+  var reader = LogReader.new(base)
+  found = read_lines("{path}/log", line => reader.add_line(line)) catch io.Error(_) {
+    fail IoFailure.log
+  }
+
+  state = reader.finish()
+  extent = found else Extent { whole_bytes: 0, torn_bytes: 0 }
+  var folder = Folder { path, log_size: extent.whole_bytes }
+  folder.tidy(is_torn: extent.torn_bytes > 0)
+  Opened { folder, state, torn_bytes: extent.torn_bytes }
+}
+
+fn make_if_absent(path: Path) {
+  {
+    if io.stat(path)?.kind != :folder { file_details.make_folder(path, 0o777) }
+  } catch _ {
+    fail BadFolder {}
+  }
+}
+
+fn read_base(folder: Path) -> State {
+  var reader = BaseReader.new()
+  extent = read_lines("{folder}/base", line => reader.add_line(line)) else return State.empty()
+  if extent.torn_bytes > 0 { fail Damage.base }
+  reader.finish()
+}
+
+// How many of a file's bytes come up to its last LF, and how many after it.
+data Extent { whole_bytes: Size, torn_bytes: Size }
+
+// Passes each whole line to `add_line`, without its LF. Returns none if the file is missing.
+fn read_lines(path: Path, add_line: fn([u8]) fails Damage) -> Extent? {
+  var reader = io.reader(path) catch io.Error { reason: :missing, .. } { return none }
+  var whole_bytes: Size = 0
+  while reader.read_until('\n') is some(line) {
+    has_line_feed = reader.position() > whole_bytes + line.size
+    if not has_line_feed { return Extent { whole_bytes, torn_bytes: line.size } }
+    add_line(line)
+    whole_bytes = reader.position()
+  }
+
+  Extent { whole_bytes, torn_bytes: 0 }
+}
+
+// Removes what a kill left unfinished.
+fn Folder.tidy(edit self, is_torn: Bool) {
+  if is_torn {
+    @cut_log_to(@log_size) catch _ { fail IoFailure.log }
+  }
+
+  new_base: Path = "{@path}/base.new"
+  {
+    if io.exists(new_base) { io.remove(new_base) }
+  } catch _ {
+    fail IoFailure.new_base
+  }
+}
+
+// Adds a commit to the log (R7).
+pub fn Folder.append(edit self, seq: Seq, net: NetChanges) {
+  // It only succeeds once the line has been written and then forced to storage.
+  claim if succeeds { io.File.sync returned _ }
+  claim before io.File.sync(_) { io.File.write_at returned _ }
+
+  if @failure is some(earlier) { fail earlier }
+  line = formats.log_line(seq, net)
+  log = @take_log() catch _ { fail @stop_writing(:log) }
+  {
+    log.write_at(@log_size, line)
+    log.sync()
+  } catch _ {
+    // `resize` wouldn't work after a failed sync. If this fails too, reopening finds the line whole
+    // or torn.
+    _ = system.Disk.truncate_and_reopen(log.into_handle(), @log_size)
+    fail @stop_writing(:log)
+  }
+
+  @log = log
+  @log_size += line.size
+}
+
+fn Folder.cut_log_to(edit self, size: Size) {
+  log = @take_log()
+  log.resize(size)
+  log.sync()
+  @log = log
+  @log_size = size
+}
+
+// The caller puts the file back if all goes well.
+fn Folder.take_log(edit self) -> io.File { @log.take() else io.open_to_write("{@path}/log") }
+
+fn Folder.stop_writing(edit self, failure: IoFailure) -> IoFailure {
+  @failure = failure
+  failure
+}

@@ -1,0 +1,68 @@
+import system { FakeDisk }
+import ./entry { Id, Record }
+
+with Fs, Disk, FileInfo, FileControl = FakeDisk.new()
+
+fn addition(id: Id) -> NetChanges {
+  Map.of_pairs([(id, some(Record { number: none, title: "x" }))])
+}
+
+// The log's line for commit number `id`, which adds that ID.
+fn line(id: Id) -> Text { formats.log_line(id, addition(id)) }
+
+test "opening makes the folder, but no file and no parent" {
+  expect open("d").state.seq == 0
+  expect Fs.is_folder("d") and Fs.files.is_empty()
+  expect open("missing/d") fails BadFolder {}
+  Fs.files["file"] = []
+  expect open("file") fails BadFolder {}
+}
+
+test "appended commits outlast a power cut" {
+  var opened = open("d")
+  opened.folder.append(1, addition(1))
+  opened.folder.append(2, addition(2))
+  Disk.restart(each(0..10))
+  expect Fs.files["d/log"] == (line(1) + line(2)).bytes
+  expect open("d").state.records.keys() == [1, 2]
+}
+
+test "opening drops a torn write and an unfinished checkpoint" {
+  torn = line(2).trim_suffix("\n")
+  Fs.write_file("d/log", line(1) + torn)
+  Fs.write_file("d/base.new", "B")
+  opened = open("d")
+  expect opened.state.seq == 1 and opened.torn_bytes == torn.size
+  expect Fs.files.keys() == ["d/log"] and Fs.files["d/log"] == line(1).bytes
+}
+
+test "damage leaves every file as it was" {
+  Fs.write_file("d/log", line(1) + line(3) + "torn")
+  Fs.write_file("d/base.new", "B")
+  before = copy Fs.files
+  expect open("d") fails Damage.log_line(2)
+  expect Fs.files == before
+}
+
+test "a base that's empty or has a torn end is damaged" {
+  Fs.write_file("d/base", each("", "B\t0\t0\nZ\t3e2b7476", "B\t0\t0\nZ\t3e2b7476\nx"))
+  expect open("d") fails Damage.base
+}
+
+test "a file that can't be read isn't taken for a missing one" {
+  (name, failure) = each(("d/log", IoFailure.log), ("d/base", IoFailure.base))
+  Fs.write_file(name, "")
+  Fs.denied = [name]
+  expect open("d") fails IoFailure(found) and found == failure
+}
+
+test "a commit that fails is cut from the log, and nothing more is written" {
+  var opened = open("d")
+  opened.folder.append(1, addition(1))
+  if each(true, false) { Fs.free_bytes = 5 } else { Fs.failing_syncs = 1 }
+  expect opened.folder.append(2, addition(2)) fails :log
+
+  Fs.free_bytes = 1000
+  expect opened.folder.append(2, addition(2)) fails :log
+  expect Fs.files["d/log"] == line(1).bytes
+}
