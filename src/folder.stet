@@ -127,6 +127,32 @@ pub fn Folder.append(edit self, seq: Seq, net: NetChanges) {
   @log_size += line.size
 }
 
+// Saves the state as the base, and empties the log (R10).
+pub fn Folder.checkpoint(edit self, state: State) {
+  // The base is only replaced by a file that has been forced to storage, and the log is only
+  // emptied after that.
+  claim before io.rename(_, _, _) { io.File.sync returned _ }
+  claim before io.File.resize(_, _) { io.rename returned _ }
+
+  if @failure is some(earlier) { fail earlier }
+  base: Path = "{@path}/base"
+  new_base: Path = "{@path}/base.new"
+  {
+    file = io.create_new(new_base, replacing: base)
+    formats.write_base(state, piece => file.add(piece))
+    file.sync()
+  } catch _ {
+    fail @stop_writing(:new_base)
+  }
+
+  // An earlier run may have been killed before it forced its last line. If a power cut took that
+  // line after the rename, the log would end below the base's SEQ, which is damage.
+  io.sync("{@path}/log") catch _ { fail @stop_writing(:log) }
+
+  io.rename(new_base, base) catch _ { fail @stop_writing(:base) }  // This forces the folder too.
+  @cut_log_to(0) catch _ { fail @stop_writing(:log) }
+}
+
 fn Folder.cut_log_to(edit self, size: Size) {
   log = @take_log()
   log.resize(size)

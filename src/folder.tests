@@ -66,3 +66,37 @@ test "a commit that fails is cut from the log, and nothing more is written" {
   expect opened.folder.append(2, addition(2)) fails :log
   expect Fs.files["d/log"] == line(1).bytes
 }
+
+test "a checkpoint moves the commits to the base, and the log goes on from there" {
+  Fs.write_file("d/log", line(1) + line(2))
+  var opened = open("d")
+  opened.folder.checkpoint(opened.state)
+  expect Fs.files.keys().sorted() == ["d/base", "d/log"] and Fs.files["d/log"].is_empty()
+
+  opened.folder.append(3, addition(3))
+  expect Fs.files["d/log"] == line(3).bytes
+  expect open("d").state.records.keys() == [1, 2, 3]
+}
+
+test "a power cut in a checkpoint does no damage, even after a line that was never forced" {
+  var first = open("d")
+  first.folder.append(1, addition(1))
+  io.open_to_write("d/log").add(line(2))
+
+  var second = open("d")
+  Disk.power_loss_after = each(0..12)
+  second.folder.checkpoint(second.state) catch _ {}
+  Disk.restart(each(0..10))
+
+  opened = open("d")
+  state = opened.state
+  expect state.records.has(1) and state.records.size == state.seq
+}
+
+test "a checkpoint that can't be written leaves the base and the log" {
+  Fs.write_file("d/log", line(1))
+  var opened = open("d")
+  Fs.free_bytes = 5
+  expect opened.folder.checkpoint(opened.state) fails :new_base
+  expect not Fs.files.has("d/base") and Fs.files["d/log"] == line(1).bytes
+}
