@@ -1,0 +1,76 @@
+import system { FakeDisk }
+
+with Fs, Disk, FileInfo, FileControl = FakeDisk.new()
+
+fn with_moss_and_fern() -> Registry {
+  var registry = Registry.open("d")
+  registry.begin()
+  registry.put(1, Record { number: "BIO-1", title: "Moss" })
+  registry.put(2, Record { number: "BIO-2", title: "Fern" })
+  expect registry.commit() == 1
+  registry
+}
+
+test "numbers may be swapped within a transaction (example 1)" {
+  var registry = with_moss_and_fern()
+  registry.begin()
+  registry.put(1, Record { number: "BIO-2", title: "Moss" })
+  expect registry.find("BIO-2") == [1, 2]
+  registry.put(2, Record { number: "BIO-1", title: "Fern" })
+  expect registry.commit() == 2
+  expect Registry.open("d").find("BIO-2") == [1]
+}
+
+test "a refused commit drops the whole transaction, and writes nothing (example 2)" {
+  var registry = with_moss_and_fern()
+  files = copy Fs.files
+  registry.begin()
+  registry.put(3, Record { number: "CHE-1", title: "Salt" })
+  registry.put(1, Record { number: "CHE-1", title: "Moss" })
+  expect registry.commit() fails Refusal.duplicate(Conflict {
+    number: "CHE-1",
+    first: 1,
+    second: 3,
+  })
+
+  expect not registry.is_in_transaction and Fs.files == files
+  expect registry.get(3) is none and registry.get(1)?.number == "BIO-1"
+}
+
+test "the log stays consecutive if a checkpoint didn't get to empty it (example 3)" {
+  var registry = with_moss_and_fern()
+  log = copy Fs.files["d/log"]
+  registry.checkpoint()
+  Fs.write_file("d/log", log)
+
+  registry = Registry.open("d")
+  registry.begin()
+  registry.delete(1)
+  expect registry.commit() == 2
+  expect Fs.files["d/log"].starts_with(log) and Registry.open("d").list().size == 1
+}
+
+test "the library refuses an operation at the wrong time" {
+  var registry = with_moss_and_fern()
+  expect registry.put(3, Record { number: none, title: "x" }) fails Refusal.no_transaction
+  expect registry.delete(1) fails Refusal.no_transaction
+  expect registry.commit() fails Refusal.no_transaction
+  expect registry.abort() fails Refusal.no_transaction
+
+  registry.begin()
+  registry.delete(1)
+  expect registry.begin() fails Refusal.in_transaction
+  expect registry.checkpoint() fails Refusal.in_transaction
+  expect registry.delete(1) fails Refusal.absent
+  expect registry.is_in_transaction and registry.get(1) is none
+}
+
+test "a commit that can't be saved doesn't become current" {
+  var registry = with_moss_and_fern()
+  registry.begin()
+  registry.delete(1)
+  Fs.failing_syncs = 1
+  expect registry.commit() fails folder.IoFailure.log
+  registry.abort()
+  expect registry.get(1) is not none and Registry.open("d").get(1) is not none
+}
