@@ -1,0 +1,132 @@
+// The driver's language: one line in, and its answer out.
+import io
+import ./entry { Id, Number, Record }
+import ./folder
+import ./index { Conflict, Pair }
+import ./registry { Refusal, Registry }
+
+table Command | argument_count: Int | needs_transaction: Bool {
+  begin       | 0                   | false
+  put         | 3                   | true
+  del         | 1                   | true
+  commit      | 0                   | true
+  abort       | 0                   | true
+  get         | 1                   | false
+  find        | 1                   | false
+  list        | 0                   | false
+  range       | 2                   | false
+  dump        | 0                   | false
+  checkpoint  | 0                   | false
+}
+
+// What can be wrong with a line itself.
+table Mistake | word: Str {
+  bad_text    | "bad-text"
+  unknown     | "unknown"
+  missing     | "missing"
+  extra       | "extra"
+  bad_id      | "bad-id"
+  bad_number  | "bad-number"
+  bad_title   | "bad-title"
+}
+
+// Carries out a line, which has no LF, and passes each line of its answer to `print`.
+pub fn answer(edit library: Registry, line: [u8], print: fn([u8]) fails io.Error) {
+  if line.is_empty() { return }
+  {
+    (command, arguments) = split_command(line)
+    perform(edit library, command, arguments, print)
+  } catch failure {
+    match failure {
+      Mistake(mistake) => print("error {mistake.word}\n")
+      Refusal(refusal) => print("error {refusal_words(refusal)}\n")
+      folder.IoFailure(file) => fail file
+      io.Error(lost) => fail lost
+    }
+  }
+}
+
+// Returns the command with exactly as many arguments as it takes.
+fn split_command(line: [u8]) -> (Command, List<Str>) {
+  text = line.utf8() else fail Mistake.bad_text
+  (name, after_name) = text.cut(' ')
+  command = Command.from_name(name) else fail Mistake.unknown
+
+  var arguments = List<Str>(), rest = after_name
+  for position in 1..=command.argument_count {
+    remaining = rest else fail Mistake.missing
+    is_title = command is :put and position == command.argument_count
+    (argument, after) = if is_title { (remaining, none) } else { remaining.cut(' ') }
+    arguments.push(argument)
+    rest = after
+  }
+
+  if rest is not none { fail Mistake.extra }
+  (command, arguments)
+}
+
+fn perform(
+  edit library: Registry,
+  command: Command,
+  arguments: [Str],
+  print: fn([u8]) fails io.Error,
+) {
+  // The library checks this too, but it has to be answered ahead of a malformed argument.
+  if command.needs_transaction and not library.is_in_transaction { fail Refusal.no_transaction }
+
+  match command {
+    :begin => library.begin()
+    :put => library.put(read_id(arguments[0]), read_record(arguments[1], arguments[2]))
+    :del => library.delete(read_id(arguments[0]))
+    :abort => library.abort()
+    :checkpoint => library.checkpoint()
+    :commit => return print("ok {library.commit()}\n")
+    :get => {
+      id = read_id(arguments[0])
+      return print(if library.get(id) is some(record) { entry_line(id, record) } else { "none\n" })
+    }
+    :find => return print(holders_line(library.find(read_number(arguments[0]))))
+    :list => return print_pairs(library.list(), print)
+    :range => {
+      return print_pairs(library.range(read_number(arguments[0]), read_number(arguments[1])), print)
+    }
+    :dump => {
+      count = library.dump((id, record) => print(entry_line(id, record)))
+      return print("end {count}\n")
+    }
+  }
+
+  print("ok\n")
+}
+
+fn read_id(word: Str) -> Id { entry.parse_id(word) else fail Mistake.bad_id }
+
+fn read_number(word: Str) -> Number { entry.parse_number(word) else fail Mistake.bad_number }
+
+fn read_record(number_word: Str, title: Str) -> Record {
+  number: Number? = if number_word == entry.unassigned { none } else { read_number(number_word) }
+  Record { number, title: entry.parse_title(title) else fail Mistake.bad_title }
+}
+
+fn entry_line(id: Id, record: Record) -> Text {
+  "entry {id} {record.number_text()} {record.title}\n"
+}
+
+fn holders_line(ids: [Id]) -> Text {
+  if ids.is_empty() { "none\n" } else { "ids {ids.map(id => "{id}").join(" ")}\n" }
+}
+
+fn print_pairs(pairs: [Pair], print: fn([u8]) fails io.Error) {
+  for (number, id) in pairs { print("{number} {id}\n") }
+  print("end {pairs.size}\n")
+}
+
+fn refusal_words(refusal: Refusal) -> Text {
+  match refusal {
+    :no_transaction => "no-transaction"
+    :in_transaction => "in-transaction"
+    :absent => "absent"
+    :duplicate(Conflict { number, first, second }) => "duplicate {number} {first} {second}"
+    :full => "full"
+  }
+}
