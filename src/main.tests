@@ -1,5 +1,5 @@
 // These tests run the real main on a simulated machine.
-import server/scenarios { CommandResult, run_command }
+import server/scenarios { CommandResult, becomes_true, main_host, run_command, start_command }
 
 with scenarios
 
@@ -114,5 +114,63 @@ test "the given examples of failures that end the driver, and the others" {
   with_files(files, () => {
     expect run_command(arguments, input: "list\n")
       == CommandResult { exit_code, stderr: "{message}\n" }
+  })
+}
+
+test "the first failure that applies is answered" {
+  with_files([], () => expect_answers([
+    (" \n list\nLIST\nlist\r\n\u{feff}list", "error unknown\n".repeat(4) + "error unknown"),
+    ("put\nput 1 A\ndel\nrange A", "error missing\n".repeat(3) + "error missing"),
+    ("commit \ndel 1 \nlist x\nrange A  B", "error extra\n".repeat(3) + "error extra"),
+    ("put   \ndel x", "error no-transaction\nerror no-transaction"),
+    ("begin\nbegin x", "ok\nerror extra"),
+    ("put   \nget \ndel 0", "error bad-id\nerror bad-id\nerror bad-id"),
+    ("put 1  \nrange A \nrange - A", "error bad-number\nerror bad-number\nerror bad-number"),
+    ("put 1 A x\r", "error bad-title"),
+    ("put 1 -  \nget 1", "ok\nentry 1 -  "),
+  ]))
+}
+
+test "bytes that aren't UTF-8 come before any other failure, and the last LF is optional" {
+  // These are a stray byte, an overlong form, a surrogate and a character past U+10FFFF.
+  bad: List<u8> = each([0xff], [0xc0, 0x80], [0xed, 0xa0, 0x80], [0xf4, 0x90, 0x80, 0x80])
+  with_files([], () => {
+    expect run_command("d", input: concat(["jump ", bad, "\nlist"]))
+      == CommandResult { stdout: "error bad-text\nend 0\n" }
+  })
+}
+
+test "after the last SEQ, a commit is full and its transaction stays open" {
+  with_files([("d/base", "B\t999999999999999998\t0\nZ\t9adb13a9\n")], () => {
+    expect_answers([("begin\nput 1 A x\ncommit", "ok\nok\nok 999999999999999999")])
+    expect_answers([
+      ("begin\nput 2 B x\ncommit\nget 2", "ok\nok\nerror full\nentry 2 B x"),
+      ("del 2\ncommit", "ok\nok 999999999999999999"),
+      ("begin\nput 2 A x\ncommit", "ok\nok\nerror duplicate A 1 2"),
+    ])
+  })
+}
+
+test "each answer comes before the next line is read" {
+  with_files([], () => {
+    process = start_command("d")
+    process.type_text("begin\n")
+    expect becomes_true(1s, () => process.stdout() == "ok\n")
+    process.close_input()
+    expect process.wait_for_exit(1s) == 0
+  })
+}
+
+test "a write that fails ends the driver, with no answer" {
+  (input, stdout, stderr) = each(
+    ("begin\nput 1 A x\ncommit\nlist\n", "ok\nok\n", "io log\n"),
+    ("checkpoint\nlist\n", "", "io base.new\n"),
+  )
+
+  with_files([], () => {
+    expect_answers([])
+    main_host().edit_disk(disk => { disk.free_bytes = 3 })
+    expect run_command("d", input: input) == CommandResult { exit_code: 4, stdout, stderr }
+    expect_answers([("dump", "end 0")])
   })
 }
