@@ -90,10 +90,14 @@ fn read_lines(path: Path, add_line: fn([u8]) fails Damage) -> Extent? {
   Extent { whole_bytes, torn_bytes: 0 }
 }
 
-// Removes what a kill left unfinished.
+// Settles what a kill left unfinished.
 fn Folder.tidy(edit self, is_torn: Bool) {
-  if is_torn {
-    @cut_log_to(@log_size) catch _ { fail IoFailure.log }
+  // A whole last line may never have been forced. It's about to be shown and built on, so a power
+  // cut mustn't take it away.
+  {
+    if is_torn { @cut_log_to(@log_size) } else if @log_size > 0 { io.sync("{@path}/log") }
+  } catch _ {
+    fail IoFailure.log
   }
 
   new_base: Path = "{@path}/base.new"
@@ -145,10 +149,6 @@ pub fn Folder.checkpoint(edit self, state: State) {
     fail @stop_writing(:new_base)
   }
 
-  // An earlier run may have been killed before it forced its last line. If a power cut took that
-  // line after the rename, the log would end below the base's SEQ, which is damage.
-  io.sync("{@path}/log") catch _ { fail @stop_writing(:log) }
-
   io.rename(new_base, base) catch _ { fail @stop_writing(:base) }  // This forces the folder too.
   @cut_log_to(0) catch _ { fail @stop_writing(:log) }
 }
@@ -162,7 +162,11 @@ fn Folder.cut_log_to(edit self, size: Size) {
 }
 
 // The caller puts the file back if all goes well.
-fn Folder.take_log(edit self) -> io.File { @log.take() else io.open_to_write("{@path}/log") }
+fn Folder.take_log(edit self) -> io.File {
+  if @log.take() is some(log) { return log }
+  io.sync_parent(@path)  // The run that made the folder may have been killed before it did this.
+  io.open_to_write("{@path}/log")
+}
 
 fn Folder.stop_writing(edit self, failure: IoFailure) -> IoFailure {
   @failure = failure
