@@ -2,6 +2,7 @@
 //
 // Opens the folder, and answers the operations on standard input, one a line.
 import io
+import system
 import ./driver
 import ./folder { BadFolder, IoFailure }
 import ./formats { Damage }
@@ -28,7 +29,7 @@ fn main() -> u8 {
       BadFolder(bad) => io.report(2, "{bad}")
       Damage(damage) => io.report(3, "{damage}")
       IoFailure(file) => io.report(4, "{file}")
-      io.Error(stream) => io.report(4, "io {stream.unquoted()}")
+      io.Error(stream) => io.report(4, "io {system.unquoted_line(stream.path)}")
     }
   }
 

@@ -31,4 +31,10 @@ expect 2 '' 'usage: one folder only' a b < /dev/null
 for folder in '' no/parent d/base d/base/below /dev/null; do
   expect 2 '' 'bad folder' "$folder" < /dev/null
 done
-test ! -e no && test ! -e a
+test ! -e no
+test ! -e a
+
+expect 4 '' 'io standard input' whole < .
+code=0
+echo list | "$PROGRAM" whole > /dev/full 2> err || code=$?
+test "$code $(cat err)" = '4 io standard output'
