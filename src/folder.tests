@@ -64,6 +64,7 @@ test "a commit that fails is cut from the log, and nothing more is written" {
 
   Fs.free_bytes = 1000
   expect opened.folder.append(2, addition(2)) fails :log
+  expect opened.folder.checkpoint(opened.state) fails :log
   expect Fs.files["d/log"] == line(1).bytes
 }
 

@@ -149,5 +149,6 @@ test "a base is damaged unless it ends with its CRC" {
   expect read_base(good.replace("x", "y")) fails :base
   expect read_base("B\t1\t0\n") fails :base
   expect read_base(good + "\n") fails :base
+  expect read_base(good.bytes.replace("x", [0xff])) fails :base
   expect read_base(signed_base(good.trim_suffix("\n"))) fails :base
 }
