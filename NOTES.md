@@ -13,3 +13,21 @@
 4. The index shows every assigned number with its holder, in order, and nothing else.
 5. A commit that was answered `ok` is never lost, whenever the program is killed, even in a checkpoint.
 6. Damaged files are reported and left as they are. They're never taken for good ones.
+
+## Other rules
+- A run that only reads creates no file. The first commit that changes something creates `log`, and
+  so does a checkpoint.
+- Opening forces a log that has lines to storage, so that a power cut can't undo what a read has
+  shown. If that fails, it's `io log`.
+- In a checkpoint, a failure to write or force `base.new` is `io base.new`. A failure of the rename,
+  or of forcing the folder, is `io base`. The new `base` keeps the old one's permissions.
+- A standard stream that fails ends the driver with `io standard input` or `io standard output`, and
+  exit 4. A closed output pipe ends it by its signal.
+- The driver has no options, so `--help` names a folder.
+- A data file that's a link to somewhere outside the folder gives `io FILE`, after a line from the
+  runtime that says why.
+- In the files, a number in lower case is damage, and so are changes that aren't in strictly
+  ascending order of ID, even in a line that's skipped. An empty `base` is damage.
+- An applied log line that puts a record as it already was isn't damage, and it takes its SEQ.
+- In the library, once a write has failed, every later commit of a change or checkpoint fails in the
+  same way, until the folder is opened again. The failed commit's transaction stays open.
