@@ -65,4 +65,8 @@ These are about calls that return, so they don't cover running out of memory.
   are in their types, and are checked as each value is made.
 - 300,000 of the longest entries in one transaction (test/large.sh).
 
+One chain of failures isn't survived: forcing the log fails, the line can't be cut back or the program
+is killed first, and later the power fails. The line reads back like a saved one until then, so it
+and the lines after it may be lost.
+
 The runtime keeps the driver to the folder that it's given (package.stet).

@@ -101,3 +101,15 @@ test "a checkpoint that can't be written leaves the base and the log" {
   expect opened.folder.checkpoint(opened.state) fails :new_base
   expect not Fs.files.has("d/base") and Fs.files["d/log"] == line(1).bytes
 }
+
+test "after a failed sync, the next run's commits outlast a power cut" {
+  var first = open("d")
+  first.folder.append(1, addition(1))
+  Fs.failing_syncs = 1
+  expect first.folder.append(2, addition(9)) fails :log
+
+  var second = open("d")
+  second.folder.append(2, addition(2))
+  Disk.restart(each(0..10))
+  expect Fs.files["d/log"] == (line(1) + line(2)).bytes
+}
