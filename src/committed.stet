@@ -75,6 +75,14 @@ pub spec fn resulting(records: Map<Id, Record>, net: NetChanges, id: Id) -> Reco
   if net.get(id) is some(record) { record } else { records.get(id) }
 }
 
+// `net` has the final record of each ID that the changes leave different, and no other ID.
+pub spec fn are_net_changes(records: Map<Id, Record>, changes: [Change], net: NetChanges) -> Bool {
+  every id: Id {
+    resulting(records, net, id) == applied(records, changes, id)
+      and net.has(id) == (applied(records, changes, id) != records.get(id))
+  }
+}
+
 pub fn State.empty() -> State {
   claim result.records.is_empty() and result.seq == 0
 
@@ -161,17 +169,38 @@ pub fn State.commit<E>(edit self, changes: [Change], save: fn(Seq, NetChanges) f
     was.seq == 999_999_999_999_999_999 and not changes_nothing(was.records, changes)
   }
 
+  // R7: It saves once if the records are to change, and otherwise not at all.
+  claim call_save.calls.size
+    == if leaves_unique(was.records, changes)
+        and not changes_nothing(was.records, changes)
+        and was.seq < 999_999_999_999_999_999 {
+          1
+        } else {
+          0
+        }
+
+  // R7: What it saves is the next SEQ and the net changes.
+  claim before call_save(seq, net, _) {
+    seq == was.seq + 1 and are_net_changes(was.records, changes, net)
+  }
+
+  // It fails exactly when the save does.
+  claim fails == (call_save failed _)
+
   match @check(changes) {
     :refused(conflict) => return :duplicate(conflict)
     :accepted(net) => if not net.is_empty() {
       if @seq == max_seq { return :full }
-      save(@seq + 1, net)
+      call_save(@seq + 1, net, save)
       @advance(net)
     }
   }
 
   :done
 }
+
+// A claim can't name the calls of a parameter, so `commit` makes them through this.
+fn call_save<E>(seq: Seq, net: NetChanges, save: fn(Seq, NetChanges) fails E) { save(seq, net) }
 
 // Applies a line of the log, which takes the next SEQ even if it leaves the records as they were.
 // Returns false if R11 rules the line out.
