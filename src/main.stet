@@ -8,6 +8,9 @@ import ./folder { BadFolder, IoFailure }
 import ./formats { Damage }
 import ./registry { Registry }
 
+// R5, R9: Once the folder is open, only a commit or a checkpoint changes a file.
+claim never uses files except [files.read, Registry.open, Registry.commit, Registry.checkpoint]
+
 fn run(path: Path) {
   var library = Registry.open(path)
   if library.torn_bytes > 0 { Log.line("torn: dropped {library.torn_bytes} bytes") }
