@@ -83,6 +83,13 @@ pub spec fn are_net_changes(records: Map<Id, Record>, changes: [Change], net: Ne
   }
 }
 
+// R11: There's a change, only existing entries are deleted, and numbers are left unique.
+pub spec fn can_replay(records: Map<Id, Record>, changes: [Change]) -> Bool {
+  changes.size > 0
+    and (every change in changes { change.record is not none or records.has(change.id) })
+    and leaves_unique(records, changes)
+}
+
 pub fn State.empty() -> State {
   claim result.records.is_empty() and result.seq == 0
 
@@ -208,11 +215,7 @@ pub fn State.replay(edit self, changes: [Change]) -> Bool {
   require @seq < max_seq
   spec was = old self
 
-  claim result
-    == (changes.size > 0
-      and (every change in changes { change.record is not none or was.records.has(change.id) })
-      and leaves_unique(was.records, changes))
-
+  claim result == can_replay(was.records, changes)
   claim if result {
     @seq == was.seq + 1 and every id: Id { @records.get(id) == applied(was.records, changes, id) }
   } else {

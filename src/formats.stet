@@ -1,6 +1,6 @@
 // The bytes of the data files, and the checks that R11 makes of them. Nothing here touches a file.
 import crc
-import ./committed { NetChanges, State }
+import ./committed { NetChanges, State, applied, can_replay }
 import ./entry { Change, Id, Number, Record, Seq, parse_id, parse_integer, parse_seq, parse_title }
 
 pub type Damage = base | log_line(Int)
@@ -65,14 +65,58 @@ fn parse_log_line(line: [u8]) -> LoggedCommit? {
   LoggedCommit { seq, changes }
 }
 
-// Replays a log over the base's state, a whole line at a time.
-pub type LogReader { state: State, last_seq: Seq? = none, line_count: Int = 0 }
+// R11: The first SEQ is from 1 to the base's plus 1, and each other is one above the one before.
+spec fn are_in_sequence(seqs: [Seq], base_seq: Seq) -> Bool {
+  (if seqs.first() is some(first) { 1 <= first <= base_seq + 1 })
+    and every at in 1..seqs.size { seqs[at] == seqs[at - 1] + 1 }
+}
 
-pub fn LogReader.new(take base: State) -> LogReader { LogReader { state: base } }
+// Replays a log over the base's state, a whole line at a time.
+pub type LogReader {
+  state: State,
+  last_seq: Seq? = none,
+  line_count: Int = 0,
+  base_seq: ProofOnly<Seq>,
+  seqs: ProofOnly<List<Seq>> = proof_only([]),  // Those of the lines that have been accepted.
+}
+  claim are_in_sequence(@seqs, @base_seq)
+  claim @last_seq == @seqs.last() and @line_count == @seqs.size
+  claim @state.seq == max(@base_seq, @last_seq else 0)
+
+pub fn LogReader.new(take base: State) -> LogReader {
+  claim identical(result.state, old base) and result.seqs.is_empty()
+
+  LogReader { base_seq: proof_only(base.seq), state: base }
+}
 
 pub fn LogReader.add_line(edit self, line: [u8]) {
-  @line_count += 1
-  damage = Damage.log_line(@line_count)
+  spec was = old self
+
+  // R11: A line is accepted exactly when it's well formed and in sequence, and either the base has
+  // it or it can be applied.
+  claim succeeds
+    == (parse_log_line(line) is some(LoggedCommit { seq, changes })
+      and are_in_sequence(was.seqs + [seq], was.base_seq)
+      and (seq <= was.base_seq or can_replay(was.state.records, changes)))
+
+  claim if fails Damage(damage) {
+    damage is :log_line(number) and number == was.seqs.size + 1 and identical(self, was)
+  }
+
+  // R11: It's applied exactly when its SEQ is above the base's.
+  claim if succeeds and parse_log_line(line) is some(LoggedCommit { seq, changes }) {
+    @seqs == was.seqs + [seq]
+      and @base_seq == was.base_seq
+      and if seq <= was.base_seq {
+        identical(@state, was.state)
+      } else {
+        every id: Id {
+          @state.records.get(id) == applied(was.state.records, changes, id)
+        }
+      }
+  }
+
+  damage = Damage.log_line(@line_count + 1)
   LoggedCommit { seq, changes } = parse_log_line(line) else fail damage
 
   is_in_sequence = if @last_seq is some(last) {
@@ -82,13 +126,28 @@ pub fn LogReader.add_line(edit self, line: [u8]) {
   }
 
   if not is_in_sequence { fail damage }
-  @last_seq = seq
 
   // A kill during a checkpoint can leave lines that the base already has.
   if seq > @state.seq and not @state.replay(changes) { fail damage }
+
+  @last_seq = seq
+  @line_count += 1
+  @seqs = proof_only(@seqs + [seq])
 }
 
 pub fn LogReader.finish(take self) -> State {
+  spec was = old self
+
+  // R11: The last line's SEQ is at least the base's, or else that line is damage.
+  claim if was.seqs.last() is some(last) and last < was.base_seq {
+    fails Damage.log_line(number) and number == was.seqs.size
+  } else {
+    succeeds and identical(result, was.state)
+  }
+
+  // The next commit's SEQ is one above the log's last, so the log stays in sequence.
+  claim if succeeds { result.seq == (was.seqs.last() else was.base_seq) }
+
   if @last_seq is some(last) and last < @state.seq { fail Damage.log_line(@line_count) }
   @state
 }
