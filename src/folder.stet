@@ -43,6 +43,17 @@ pub fn open(path: Path) -> Opened {
   claim before Folder.tidy(_, _) { LogReader.finish returned _ }
   claim never uses files except [files.read, make_if_absent, Folder.tidy]
 
+  // No damage is passed over, and the state is the one that the log's reader ended with.
+  claim before Folder.tidy(_, _) {
+    BaseReader.add_line never failed
+      and BaseReader.finish never failed
+      and LogReader.add_line never failed
+  }
+
+  claim if succeeds {
+    last LogReader.finish returned state and identical(result.state, state)
+  }
+
   make_if_absent(path)
   base = read_base(path) catch io.Error(_) { fail IoFailure.base }
 
@@ -114,6 +125,23 @@ pub fn Folder.append(edit self, seq: Seq, net: NetChanges) {
   claim if succeeds { io.File.sync returned _ }
   claim before io.File.sync(_) { io.File.write_at returned _ }
 
+  // It writes the commit's line once, where the last whole line ends.
+  claim io.File.write_at.calls.size <= 1
+  claim before io.File.write_at(_, at, bytes) {
+    at == old @log_size and bytes == formats.log_line(seq, net)
+  }
+
+  claim if succeeds { @log_size == old @log_size + formats.log_line(seq, net).size }
+
+  // If the write or the sync fails, it tries to cut that line off, and nothing else.
+  claim after io.File.write_at failed _ { system.Disk.truncate_and_reopen called }
+  claim after io.File.sync failed _ { system.Disk.truncate_and_reopen called }
+  claim before system.Disk.truncate_and_reopen(_, size) { size == old @log_size }
+
+  // After a failure, nothing more is written.
+  claim fails == (@failure is not none)
+  claim if old @failure is not none { fails and io.File.write_at never called }
+
   if @failure is some(earlier) { fail earlier }
   line = formats.log_line(seq, net)
   log = @take_log() catch _ { fail @stop_writing(:log) }
@@ -137,6 +165,22 @@ pub fn Folder.checkpoint(edit self, state: State) {
   // emptied after that.
   claim before io.rename(_, _, _) { io.File.sync returned _ }
   claim before io.File.resize(_, _) { io.rename returned _ }
+
+  // That sync comes after the whole state has been written.
+  claim before io.rename(_, _, _) {
+    (any formats.write_base(written, _) returned _ { identical(written, state) })
+      and after io.File.add returned _ { io.File.sync returned _ }
+  }
+
+  // It only succeeds once the emptied log has been forced too.
+  claim if succeeds { @log_size == 0 and io.File.resize(size: 0) returned _ }
+  claim if succeeds {
+    after io.File.resize returned _ { io.File.sync returned _ }
+  }
+
+  // After a failure, nothing more is written.
+  claim fails == (@failure is not none)
+  claim if old @failure is not none { fails and io.create_new never called }
 
   if @failure is some(earlier) { fail earlier }
   base: Path = "{@path}/base"
