@@ -1,7 +1,8 @@
 // The driver against a simple model of two tables (P7), across restarts and checkpoints (P5). The
-// model is written from the spec, and calls none of the program's code.
+// model is written from the spec, and calls none of the program's code. It also says what bytes
+// the files hold.
 import random
-import server/scenarios { CommandResult, run_command }
+import server/scenarios { CommandResult, read_file, run_command }
 import ./main
 
 // There are few IDs, numbers and titles, so that steps often meet.
@@ -52,7 +53,42 @@ fn Step.line(self) -> Text {
 data Row { id: Int, number: Text, title: Text }
 
 // Both tables are in order of ID.
-type Model { committed: List<Row> = [], working: List<Row>? = none, seq: Int = 0 }
+type Model {
+  committed: List<Row> = [],
+  working: List<Row>? = none,
+  seq: Int = 0,
+  log: Text? = none,
+  base: Text? = none,
+}
+
+fn crc_of(text: Str) -> Text {
+  var crc: u32 = 0xffff_ffff
+  for byte in text.bytes {
+    crc ^= u32(byte)
+    for _ in 0..8 {
+      crc = if (crc & 1) == 1 { (crc >> 1) ^ 0xedb8_8320 } else { crc >> 1 }
+    }
+  }
+
+  Int(~crc).hex(8)
+}
+
+expect crc_of("123456789") == "cbf43926"
+
+fn Row.fields(self) -> Text { "{@id}\t{@number}\t{@title}" }
+
+fn log_line_for(seq: Int, was: [Row], now: [Row]) -> Text {
+  puts = now.filter(row => not was.has(row)).map(row => (row.id, "P\t{row.fields()}"))
+  gone = was.filter(row => now.all(other => other.id != row.id))
+  changes = (puts + gone.map(row => (row.id, "D\t{row.id}"))).sorted()
+  body = "T\t{seq}\t{changes.size}\t{changes.map(((_, change)) => change).join("\t")}"
+  "{body}\t{crc_of(body)}\n"
+}
+
+fn base_for(seq: Int, rows: [Row]) -> Text {
+  body = "B\t{seq}\t{rows.size}\n{rows.map(row => "E\t{row.fields()}\n").join("")}"
+  "{body}Z\t{crc_of(body)}\n"
+}
 
 fn pairs_in(rows: [Row]) -> List<(Text, Int)> {
   rows.filter(row => row.number != "-").map(row => (row.number, row.id)).sorted()
@@ -74,7 +110,10 @@ fn Model.answer(edit self, step: Step) -> Text {
   match step {
     :begin => @working = rows
     :abort => @working = none
-    :checkpoint => {}
+    :checkpoint => {
+      @base = base_for(@seq, rows)
+      @log = ""
+    }
     :put(id, number, title) => {
       row = Row { id: id.value, number: (number?.text else "-").upper_ascii(), title: title.text }
       @working = (rows.filter(other => other.id != row.id) + [row]).sorted_by(other => other.id)
@@ -91,7 +130,11 @@ fn Model.answer(edit self, step: Step) -> Text {
         }
       }
 
-      if rows != @committed { @seq += 1 }
+      if rows != @committed {
+        @seq += 1
+        @log = (@log else "") + log_line_for(@seq, @committed, rows)
+      }
+
       @committed = rows
       return "ok {@seq}"
     }
@@ -123,6 +166,8 @@ fn expect_agreement(runs: [List<Step>]) {
       }
 
       expect run_command("d", input: input) == CommandResult { stdout }
+      expect read_file("d/log") == model.log and read_file("d/base") == model.base
+      expect read_file("d/base.new") is none
       model.working = none
     }
   })
