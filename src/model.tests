@@ -26,6 +26,41 @@ table SomeTitle | text: Str {
   spaced        | " Fougère  2 "
 }
 
+// First words, of which the last three are no command.
+const first_words: List<Text> = [
+  "begin", "put", "del", "commit", "abort", "get", "find", "list", "range", "dump", "checkpoint",
+  "", "PUT", "list\r",
+]
+
+// Words on both sides of each limit on an ID, a number and a title, and one that isn't UTF-8.
+const odd_words: List<List<u8>> = utf8_words([
+  "",
+  "0",
+  "2",
+  "02",
+  "+2",
+  "999999999",
+  "1000000000",
+  "18446744073709551618",
+  "-",
+  "-A",
+  "a",
+  "A_",
+  "z-".repeat(8),
+  "A".repeat(17),
+  "ß",
+  "é".repeat(100),
+  "é".repeat(100) + "x",
+  "x\t",
+  "\u{7f}",
+  "\u{80}",
+]) + [[0xc3]]
+
+fn utf8_words(words: [Text]) -> List<List<u8>> { words.map(word => copy word.bytes) }
+
+type FirstWord = Int where 0 <= it < first_words.size
+type OddWord = Int where 0 <= it < odd_words.size
+
 type Step =
   | begin
   | put(SomeId, SomeNumber?, SomeTitle)
@@ -38,9 +73,14 @@ type Step =
   | range(SomeNumber, SomeNumber)
   | dump
   | checkpoint
+  | words(FirstWord, List<OddWord>)  // Most of these are malformed.
+  | bytes(List<u8>)
 
-fn Step.line(self) -> Text {
-  match self {
+fn Step.line(self) -> List<u8> {
+  text: Text = match self {
+    :words(first, others) =>
+      return concat([first_words[first], others.flat_map(at => concat([" ", odd_words[at]]))])
+    :bytes(bytes) => return bytes
     :put(id, number, title) => "put {id.value} {number?.text else "-"} {title.text}"
     :del(id) => "del {id.value}"
     :get(id) => "get {id.value}"
@@ -48,6 +88,8 @@ fn Step.line(self) -> Text {
     :range(low, high) => "range {low.text} {high.text}"
     :begin | :commit | :abort | :list | :dump | :checkpoint => "{self}".trim_prefix(":")
   }
+
+  text.into_bytes()
 }
 
 data Row { id: Int, number: Text, title: Text }
@@ -98,60 +140,114 @@ fn counted(lines: [Text]) -> Text { (lines + ["end {lines.size}"]).join("\n") }
 
 fn Row.line(self) -> Text { "entry {@id} {@number} {@title}" }
 
-fn Model.answer(edit self, step: Step) -> Text {
-  if step is :put(_, _, _) | :del(_) | :commit | :abort and @working is none {
-    return "error no-transaction"
+table argument_count(command: Str) -> Int? {
+  "put"                    => 3
+  "range"                  => 2
+  "del" or "get" or "find" => 1
+  "begin" or "commit" or "abort" or "list" or "dump" or "checkpoint" => 0
+  else                     => none
+}
+
+data Wrong { word: Text }
+
+fn as_id(word: Str) -> Int {
+  is_id = 1 <= word.size <= 9 and word[0] != '0' and word.bytes.all(byte => byte.is_digit())
+  if not is_id { fail Wrong { word: "bad-id" } }
+  word.to_int() else panic("it's all digits")
+}
+
+fn as_number(word: Str) -> Text {
+  is_number = 1 <= word.size <= 16
+    and not word.starts_with("-")
+    and word.bytes.all(byte => byte is 'a'..='z' | 'A'..='Z' | '0'..='9' | '-')
+  if not is_number { fail Wrong { word: "bad-number" } }
+  word.upper_ascii()
+}
+
+fn as_title(text: Str) -> Text {
+  has_control = text.char_list().any(char => Int(char) is 0..=0x1f | 0x7f)
+  if text.is_empty() or text.size > 200 or has_control { fail Wrong { word: "bad-title" } }
+  text
+}
+
+// Returns all that's printed for a line.
+fn Model.answer(edit self, line: [u8]) -> Text {
+  if line.is_empty() { return "" }
+  answer = @perform(line) catch wrong { "error {wrong.word}" }
+  "{answer}\n"
+}
+
+fn Model.perform(edit self, line: [u8]) -> Text {
+  words = (line.utf8() else fail Wrong { word: "bad-text" }).split(' ').list()
+  command = words[0]
+  count = argument_count(command) else fail Wrong { word: "unknown" }
+  if words.size - 1 < count { fail Wrong { word: "missing" } }
+  if words.size - 1 > count and command != "put" { fail Wrong { word: "extra" } }
+  if command is "put" | "del" | "commit" | "abort" and @working is none {
+    fail Wrong { word: "no-transaction" }
   }
 
-  if step is :begin | :checkpoint and @working is not none { return "error in-transaction" }
+  if command is "begin" | "checkpoint" and @working is not none {
+    fail Wrong { word: "in-transaction" }
+  }
 
   rows = copy (@working else @committed)
-  pairs = pairs_in(rows)
-  match step {
-    :begin => @working = rows
-    :abort => @working = none
-    :checkpoint => {
+  match command {
+    "begin" => @working = rows
+    "abort" => @working = none
+    "checkpoint" => {
       @base = base_for(@seq, rows)
       @log = ""
     }
-    :put(id, number, title) => {
-      row = Row { id: id.value, number: (number?.text else "-").upper_ascii(), title: title.text }
-      @working = (rows.filter(other => other.id != row.id) + [row]).sorted_by(other => other.id)
+    "put" => {
+      id = as_id(words[1])
+      number: Text = if words[2] == "-" { "-" } else { as_number(words[2]) }
+      row = Row { id, number, title: as_title(words[3..].join(" ")) }
+      @working = (rows.filter(other => other.id != id) + [row]).sorted_by(other => other.id)
     }
-    :del(id) => {
-      if rows.all(row => row.id != id.value) { return "error absent" }
-      @working = rows.filter(row => row.id != id.value)
+    "del" => {
+      id = as_id(words[1])
+      if rows.all(row => row.id != id) { fail Wrong { word: "absent" } }
+      @working = rows.filter(row => row.id != id)
     }
-    :commit => {
-      @working = none
-      for (number, _) in pairs {
-        if rows.filter(row => row.number == number) is [first, second, ..] {
-          return "error duplicate {number} {first.id} {second.id}"
-        }
-      }
-
-      if rows != @committed {
-        @seq += 1
-        @log = (@log else "") + log_line_for(@seq, @committed, rows)
-      }
-
-      @committed = rows
-      return "ok {@seq}"
+    "commit" => return @commit(rows)
+    "get" => {
+      id = as_id(words[1])
+      return rows.first_where(row => row.id == id)?.line() else "none"
     }
-    :get(id) => return rows.first_where(row => row.id == id.value)?.line() else "none"
-    :find(number) => {
-      ids = rows.filter(row => row.number == number.text.upper_ascii()).map(row => "{row.id}")
+    "find" => {
+      number = as_number(words[1])
+      ids = rows.filter(row => row.number == number).map(row => "{row.id}")
       return if ids.is_empty() { "none" } else { "ids {ids.join(" ")}" }
     }
-    :list => return counted(pairs.map(((number, id)) => "{number} {id}"))
-    :range(low, high) => {
-      inside = pairs.filter(pair => low.text.upper_ascii() <= pair.0 <= high.text.upper_ascii())
+    "list" => return counted(pairs_in(rows).map(((number, id)) => "{number} {id}"))
+    "range" => {
+      (low, high) = (as_number(words[1]), as_number(words[2]))
+      inside = pairs_in(rows).filter(pair => low <= pair.0 <= high)
       return counted(inside.map(((number, id)) => "{number} {id}"))
     }
-    :dump => return counted(rows.map(row => row.line()))
+    "dump" => return counted(rows.map(row => row.line()))
+    else => panic("it has no count of arguments")
   }
 
   "ok"
+}
+
+fn Model.commit(edit self, rows: [Row]) -> Text {
+  @working = none
+  for (number, _) in pairs_in(rows) {
+    if rows.filter(row => row.number == number) is [first, second, ..] {
+      fail Wrong { word: "duplicate {number} {first.id} {second.id}" }
+    }
+  }
+
+  if rows != @committed {
+    @seq += 1
+    @log = (@log else "") + log_line_for(@seq, @committed, rows)
+  }
+
+  @committed = rows
+  "ok {@seq}"
 }
 
 // Each run is a new process on the same folder, which begins by listing what it found there.
@@ -159,11 +255,9 @@ fn expect_agreement(runs: [List<Step>]) {
   scenarios.run(main.main, autostart: false, () => {
     var model = Model {}
     for steps in runs + [[]] {
-      var input = "", stdout = ""
-      for step in [Step.list, :dump] + steps {
-        input.add("{step.line()}\n")
-        stdout.add("{model.answer(step)}\n")
-      }
+      input = ([Step.list, :dump] + steps).flat_map(step => concat([step.line(), "\n"]))
+      var stdout = ""
+      for line in input.split('\n') { stdout.add(model.answer(line)) }
 
       expect run_command("d", input: input) == CommandResult { stdout }
       expect read_file("d/log") == model.log and read_file("d/base") == model.base
@@ -195,4 +289,46 @@ fn busy_step(edit rng: random.Rng) -> Step {
 test "long, busy runs agree with the model" (seed: Int) with scenarios {
   var rng = random.new(seed)
   expect_agreement(List.filled_by(4, _ => List.filled_by(100, _ => busy_step(edit rng))))
+}
+
+test "malformed lines among busy ones agree with the model" (seed: Int) with scenarios {
+  var rng = random.new(seed)
+  expect_agreement(List.filled_by(2, _ => List.filled_by(200, _ => {
+    if rng.below(2) == 0 { return busy_step(edit rng) }
+    :words(
+      rng.below(first_words.size),
+      List.filled_by(rng.below(5), _ => rng.below(odd_words.size)),
+    )
+  })))
+}
+
+// Every list of up to `most` odd words.
+fn odd_word_lists(most: Int) -> List<List<OddWord>> {
+  var lists: List<List<OddWord>> = [[]]
+  if most == 0 { return lists }
+  for rest in odd_word_lists(most - 1) {
+    for word in 0..odd_words.size { lists.push(rest + [word]) }
+  }
+
+  lists
+}
+
+test "each first word with any odd arguments agrees with the model" with scenarios {
+  set_time_limit(120s)
+  first: FirstWord = each(0..first_words.size)
+  lists = odd_word_lists(if first_words[first] == "put" { 3 } else { 2 })
+  outside = lists.flat_map(others => [Step.words(first, others), :abort])
+  inside = lists.flat_map(others => [Step.begin, :words(first, others)])
+  expect_agreement([outside, inside + [:dump, :commit]])
+}
+
+test "each byte in an ID, a number or a title agrees with the model" with scenarios {
+  (before, after) =
+    each(("put ", " A x"), ("put 1", " - x"), ("put 1 ", " x"), ("put 1 A", " x"), ("put 1 A ", ""))
+  var steps: List<Step> = [:begin]
+  for byte in 0..=255 {
+    steps += [:bytes(concat([before, [u8(byte)], after])), :dump]
+  }
+
+  expect_agreement([steps + [:commit]])
 }
