@@ -2,7 +2,7 @@
 // model is written from the spec, and calls none of the program's code. It also says what bytes
 // the files hold.
 import random
-import server/scenarios { CommandResult, read_file, run_command }
+import server/scenarios { CommandResult, read_file, run_command, write_file }
 import ./main
 
 // There are few IDs, numbers and titles, so that steps often meet.
@@ -234,26 +234,33 @@ fn Model.perform(edit self, line: [u8]) -> Text {
 }
 
 fn Model.commit(edit self, rows: [Row]) -> Text {
-  @working = none
   for (number, _) in pairs_in(rows) {
     if rows.filter(row => row.number == number) is [first, second, ..] {
+      @working = none
       fail Wrong { word: "duplicate {number} {first.id} {second.id}" }
     }
   }
 
   if rows != @committed {
+    if @seq == 999_999_999_999_999_999 { fail Wrong { word: "full" } }
     @seq += 1
     @log = (@log else "") + log_line_for(@seq, @committed, rows)
   }
 
   @committed = rows
+  @working = none
   "ok {@seq}"
 }
 
 // Each run is a new process on the same folder, which begins by listing what it found there.
-fn expect_agreement(runs: [List<Step>]) {
+fn expect_agreement(runs: [List<Step>], first_seq: Int = 0) {
   scenarios.run(main.main, autostart: false, () => {
-    var model = Model {}
+    var model = Model { seq: first_seq }
+    if first_seq > 0 {
+      model.base = base_for(first_seq, [])
+      write_file("d/base", base_for(first_seq, []))
+    }
+
     for steps in runs + [[]] {
       input = ([Step.list, :dump] + steps).flat_map(step => concat([step.line(), "\n"]))
       var stdout = ""
@@ -289,6 +296,59 @@ fn busy_step(edit rng: random.Rng) -> Step {
 test "long, busy runs agree with the model" (seed: Int) with scenarios {
   var rng = random.new(seed)
   expect_agreement(List.filled_by(4, _ => List.filled_by(100, _ => busy_step(edit rng))))
+}
+
+test "busy runs that use up the last SEQs agree with the model" (seed: Int) with scenarios {
+  var rng = random.new(seed)
+  runs = List.filled_by(2, _ => List.filled_by(100, _ => busy_step(edit rng)))
+  expect_agreement(runs, first_seq: 999_999_999_999_999_996)
+}
+
+// Gives `count` entries their own numbers, which `shift` rotates among them. IDs and numbers come
+// in different orders, and have different lengths.
+fn renumbering(count: Int, shift: Int) -> List<Text> {
+  List.filled_by(
+    count,
+    at => "put {1 + at * 7919 % count * 97} n{(at + shift) % count} {"é".repeat(1 + at % 100)}",
+  )
+}
+
+// A step on the entries that `renumbering` makes, or on new ones.
+fn wide_line(edit rng: random.Rng, count: Int) -> Text {
+  id = 1 + rng.below(count + count / 4) * 97
+  number = "N{rng.below(count * 8)}"
+  lines: List<Text> = [
+    "begin",
+    "begin",
+    "put {id} {number} x",
+    "put {id} - x",
+    "del {id}",
+    "commit",
+    "get {id}",
+    "find N{rng.below(count)}",
+    "range {number} N{rng.below(count)}",
+  ]
+
+  pick(edit rng, lines)
+}
+
+test "runs on hundreds of entries agree with the model" (seed: Int) with scenarios {
+  set_time_limit(120s)
+
+  // That's more than one block of the index, and more than one piece of the base.
+  count = 600
+  var rng = random.new(seed)
+  runs: List<List<Text>> = List.filled_by(2, _ => {
+    wide = List.filled_by(2, _ => List.filled_by(25, _ => wide_line(edit rng, count)))
+    ["begin"]
+      + renumbering(count, rng.below(count))
+      + ["list", "commit"]
+      + wide[0]
+      + ["abort", "checkpoint"]
+      + wide[1]
+  })
+
+  expect_agreement(runs.map(lines => lines.map(line => Step.bytes(copy line.bytes))))
 }
 
 test "malformed lines among busy ones agree with the model" (seed: Int) with scenarios {
