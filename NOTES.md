@@ -17,8 +17,8 @@
 ## Other rules
 - A run that only reads creates no file. The first commit that changes something creates `log`, and
   so does a checkpoint.
-- Opening forces a log that has lines to storage, so that a power cut can't undo what a read has
-  shown. If that fails, it's `io log`.
+- Opening forces the log to storage, even an empty one, so that a power cut can't undo what a read
+  has shown, or bring back lines that a checkpoint dropped. If that fails, it's `io log`.
 - In a checkpoint, a failure to write or force `base.new` is `io base.new`. A failure of the rename,
   or of forcing the folder, is `io base`. The new `base` keeps the old one's permissions.
 - A standard stream that fails ends the driver with `io standard input` or `io standard output`, and

@@ -103,10 +103,13 @@ fn read_lines(path: Path, add_line: fn([u8]) fails Damage) -> Extent? {
 
 // Settles what a kill left unfinished.
 fn Folder.tidy(edit self, is_torn: Bool) {
+  claim if succeeds { io.sync returned _ or io.File.sync returned _ }
+
   // A whole last line may never have been forced. It's about to be shown and built on, so a power
-  // cut mustn't take it away.
+  // cut mustn't take it away. Even an empty log is forced: if a power cut undid a checkpoint's
+  // emptying of it, the next line would lie on top of the old ones.
   {
-    if is_torn { @cut_log_to(@log_size) } else if @log_size > 0 { io.sync("{@path}/log") }
+    if is_torn { @cut_log_to(@log_size) } else { io.sync("{@path}/log") }
   } catch _ {
     fail IoFailure.log
   }
