@@ -113,3 +113,39 @@ test "after a failed sync, the next run's commits outlast a power cut" {
   Disk.restart(each(0..10))
   expect Fs.files["d/log"] == (line(1) + line(2)).bytes
 }
+
+// These make a line of the log that spans many blocks of the disk.
+fn long_additions() -> NetChanges {
+  Map.of(
+    List.filled_by(50, at => at + 2),
+    id => (Id(id), some(Record { number: none, title: "x".repeat(200) })),
+  )
+}
+
+test "a long line that a power cut has torn is dropped, or is damage if its LF got through" {
+  var opened = open("d")
+  opened.folder.append(1, addition(1))
+  Disk.power_loss_after = 1  // That's between the write and the sync.
+  expect opened.folder.append(2, long_additions()) fails :log
+  Disk.restart(each(0..40))
+
+  rest = copy (Fs.files["d/log"].strip_prefix(line(1)) else panic("the first commit is lost"))
+  if rest == formats.log_line(2, long_additions()).bytes {
+    expect open("d").state.records.size == 51
+  } else if rest.has('\n') {
+    expect open("d") fails Damage.log_line(2)
+  } else {
+    expect open("d").state.records.keys() == [1]
+  }
+}
+
+test "a power cut in a checkpoint does no damage to a long log" {
+  var opened = open("d")
+  opened.folder.append(1, long_additions())
+  opened.folder.append(2, addition(1))
+  opened = open("d")
+  Disk.power_loss_after = each(0..16)
+  opened.folder.checkpoint(opened.state) catch _ {}
+  Disk.restart(each(0..40))
+  expect open("d").state.records.size == 51
+}
