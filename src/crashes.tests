@@ -1,6 +1,6 @@
 // Kills, power cuts, failing disks and cut logs (R13, P6).
 import sim
-import server/scenarios { CommandResult, read_file_bytes, run_command, write_file }
+import server/scenarios { CommandResult, main_host, read_file_bytes, run_command, write_file }
 import ./main
 
 with scenarios
@@ -37,16 +37,29 @@ fn expect_to_finish(found: Int) {
   expect commits_found() == commits.size
 }
 
-// Disk errors and power cuts are each tried with kills, but not with each other. If a sync fails
-// and its line is never cut back, the next run can't tell that line from a saved one, and no sync
-// will keep it through a power cut. folder.tests has a power cut after a line that was cut back.
-fn each_fault_left_out() -> sim.FaultKind { each(:error, :power_loss) }
+// Runs the driver under faults. `seq` is the folder's SEQ at the start.
+//
+// One chain of faults can't be survived: if the log's sync fails and its line is never cut back,
+// the next run can't tell that line from a saved one, and no sync will keep it through a power cut.
+// So where errors and power cuts come together, that one line is made to read as it is on the disk.
+// With only one of those kinds, it's left to read back.
+fn run_with_faults(input: Str, seq: Int = 0) -> CommandResult {
+  left_out: List<sim.FaultKind> = each([], [:error], [:power_loss])
+  stopped = simulate(except: left_out, () => run_command("d", input: input))
+
+  unacknowledged = "\nT\t{seq + stopped.stdout.count("ok ") + 1}\t"
+  if left_out.is_empty()
+      and concat(["\n", read_file_bytes("d/log") else []]).contains(unacknowledged) {
+    main_host().edit_disk(disk => if disk.has_lost_writes() { disk.drop_cache() })
+  }
+
+  stopped
+}
 
 test "whatever fails, no acknowledged commit is lost and none is half there" {
-  left_out = each_fault_left_out()
   scenarios.run(main.main, autostart: false, () => {
     input = "{commits[0]}checkpoint\n{commits[1]}{commits[2]}checkpoint\n{commits[3]}"
-    stopped = simulate(except: [left_out], () => run_command("d", input: input))
+    stopped = run_with_faults(input)
     acknowledged = stopped.stdout.count("ok ")
 
     found = commits_found()
@@ -57,12 +70,11 @@ test "whatever fails, no acknowledged commit is lost and none is half there" {
 }
 
 test "whatever fails while a torn write is being dropped, nothing else is lost" {
-  left_out = each_fault_left_out()
   scenarios.run(main.main, autostart: false, () => {
     expect run_command("d", input: commits[0]).exit_code == 0
     write_file("d/log", concat([read_file_bytes("d/log") else panic("no log"), "T\t2\t"]))
     write_file("d/base.new", "B\t1")
-    stopped = simulate(except: [left_out], () => run_command("d", input: commits[1]))
+    stopped = run_with_faults(commits[1], seq: 1)
 
     found = commits_found()
     expect 1 + stopped.stdout.count("ok ") <= found <= 2
