@@ -149,3 +149,75 @@ test "a power cut in a checkpoint does no damage to a long log" {
   Disk.restart(each(0..40))
   expect open("d").state.records.size == 51
 }
+
+// Entries 1 and 2 are in the base, and 3 and 4 in the log.
+fn write_both_files() {
+  Fs.write_file("d/log", line(1) + line(2))
+  var opened = open("d")
+  opened.folder.checkpoint(opened.state)
+  Fs.write_file("d/log", line(3) + line(4))
+  Fs.write_file("d/base.new", "B")
+}
+
+// The file with the byte at `at` left out, doubled, made a TAB or an LF, or with one bit flipped.
+fn damaged_copies(good: [u8], at: Size) -> List<List<u8>> {
+  byte = good[at]
+  flips: List<List<u8>> = List.filled_by(8, bit => [byte ^ u8(1 << bit)])
+  others: List<List<u8>> = [[], [byte, byte], ['\t'], ['\n']]
+  (flips + others)
+    .map(bytes => concat([good[..at], bytes, good[at + 1..]]))
+    .filter(file => file != good)
+}
+
+fn expect_damage(name: Str, contents: [u8], damage: Damage) {
+  Fs.write_file(name, contents)
+  before = copy Fs.files
+  expect open("d") fails Damage(found) and found == damage
+  expect Fs.files == before
+}
+
+test "a base that's cut or changed at any byte is reported, and left as it is" {
+  write_both_files()
+  good = copy Fs.files["d/base"]
+  for at in 0..good.size {
+    expect_damage("d/base", good[..at], :base)
+    for bad in damaged_copies(good, at) { expect_damage("d/base", bad, :base) }
+  }
+}
+
+test "a log that's changed inside any line names that line, and is left as it is" {
+  write_both_files()
+  good = copy Fs.files["d/log"]
+  for at in 0..good.size {
+    if good[at] == '\n' { continue }
+    damage = Damage.log_line(1 + good[..at].count(byte => byte == '\n'))
+    for bad in damaged_copies(good, at) { expect_damage("d/log", bad, damage) }
+  }
+}
+
+test "a log that has gone on from a base is damaged without it" {
+  write_both_files()
+  io.remove("d/base")
+  expect open("d") fails Damage.log_line(1)
+}
+
+test "a log that can't be forced on opening is named" {
+  Fs.write_file("d/log", each("", line(1), line(1) + "torn"))
+  Fs.failing_syncs = 1
+  expect open("d") fails IoFailure.log
+}
+
+test "each sync that fails in a checkpoint names its file, and stops the writing" {
+  // These are the syncs of base.new, of the rename's file and its folder, and of the emptied log.
+  (working_syncs, failure) =
+    each((0, IoFailure.new_base), (1, IoFailure.base), (2, IoFailure.base), (3, IoFailure.log))
+  var opened = open("d")
+  opened.folder.append(1, addition(1))
+  current = open("d")
+  Fs.syncs_before_failure = working_syncs
+  expect opened.folder.checkpoint(current.state) fails IoFailure(found) and found == failure
+
+  Fs.syncs_before_failure = none
+  expect opened.folder.append(2, addition(2)) fails IoFailure(found) and found == failure
+  expect open("d").state.records.keys() == [1]
+}

@@ -19,6 +19,10 @@ for folder in d --help -x 'with space/' "$PWD/whole"; do
   echo dump | expect 0 'entry 1 A Moss\nend 1' '' "$folder"
 done
 
+chmod 640 d/base
+echo checkpoint | expect 0 ok '' d
+test "$(ls -l d/base | cut -c 1-10)" = -rw-r-----
+
 printf 'T\t2' >> d/log
 echo list | expect 0 'A 1\nend 1' 'torn: dropped 3 bytes' d
 test ! -s d/log
