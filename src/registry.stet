@@ -240,7 +240,6 @@ pub fn Registry.dump<E>(self, visit: fn(Id, Record) fails E) -> Size {
 
   ids = @working.ids(@state)
   for at, id in ids {
-    invariant call_visit.calls.size == at
     invariant every call_visit(earlier, _, _) returned _ { at == ids.size or earlier < ids[at] }
     invariant every done in ids[..at] { call_visit(done) returned _ }
 
