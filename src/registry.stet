@@ -60,6 +60,9 @@ pub spec fn Registry.shows_changes(self) -> Bool {
 // Opens the folder, and creates it if it's absent.
 pub fn Registry.open(path: Path) -> Registry {
   claim if succeeds { not result.is_in_transaction }
+  claim if succeeds {
+    any folder.open returned opened { identical(result.state, opened.state) }
+  }
 
   Opened { folder: files, state, torn_bytes } = take folder.open(path)
   Registry { folder: files, state, torn_bytes }
