@@ -4,6 +4,9 @@
 - How is an unassigned number written in `log` and `base`? R2 allows `-` "in `put` only", and the
   file formats don't say. It's written and read as `-`, as `get` and `dump` show it.
 - Is FILE in `io FILE` a name or a path? It's the bare name: `log`, `base` or `base.new`.
+- Should a last log line that a power cut tore in the middle be dropped? If its LF reached the disk,
+  R11 makes it damage, though its commit was never answered. R11 is followed, so the folder won't
+  open until that line is removed by hand.
 
 ## Rules that must always hold
 1. No two committed entries ever hold the same number.

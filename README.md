@@ -35,38 +35,74 @@ An operation that's refused fails with a `Refusal`. src/entry.stet has `parse_id
 entries that it leaves alone.
 
 ## What's proved
+The committed state (src/committed.stet, src/index.stet):
 - In every committed state, no two entries hold the same number, and the index has exactly the
   records' numbers. That includes a state that was read from files. So P1 to P3 cover every
-  committed state that can exist (`State` in src/committed.stet).
+  committed state that can exist (`State`).
 - P1, P2: The commit check accepts exactly when no two entries would end up with the same number.
   It then gives the resulting records, by how they differ from the committed ones. Otherwise it
   names the least such number, with its two lowest holders (`State.check`).
 - P3: A commit step that's refused, or whose save fails, leaves the state unchanged. An accepted one
   gives exactly the records from applying the changes, and raises SEQ by one exactly when they
-  differ. It's only `full` if it needs a SEQ past the limit (`State.commit`).
+  differ. It's only `full` if it needs a SEQ past the limit. It saves once, with the new SEQ and the
+  net changes, if the records are to change, and otherwise not at all (`State.commit`).
 - P4: The index builder, which opening uses on the base, gives each assigned number's pair once, in
-  order, and nothing else (`pairs_of` in src/index.stet).
-- The changes of a log line are applied exactly when there's at least one, they delete only
-  existing entries, and they leave numbers unique (`State.replay`).
-- The order of the calls on files (src/folder.stet): adding to the log only succeeds after a write
-  and then a sync. A checkpoint syncs before it renames, and renames before it cuts. Opening changes
-  no file until the log has passed its last check.
+  order, and nothing else (`pairs_of`).
 
-These are about calls that return, so they don't cover running out of memory.
+The library's operations (src/registry.stet, src/transaction.stet):
+- Outside a transaction, `get` shows the committed records, which only a commit changes. So an
+  aborted or refused transaction leaves nothing behind.
+- `put` and `delete` change what `get` shows for their own ID, and for no other. `begin` and
+  `checkpoint` change nothing that it shows.
+- `list`, `range` and `find` give exactly the pairs or holders that `get` shows, each once and in
+  order, in a transaction or outside one. `dump` gives each entry once, by ascending ID, and counts
+  them.
+- A commit is refused as a duplicate exactly when `get` showed two IDs with one number, and it names
+  the least such number and its two lowest holders. If it succeeds, what `get` showed is committed.
+- A commit that changes something only succeeds once it has been added to the log, with the next SEQ
+  and just the records that differ. One that's refused, or changes nothing, writes nothing.
+- Each other refusal comes exactly when the spec says. It changes no record, and leaves any
+  transaction open.
+
+Replaying the log (`LogReader` in src/formats.stet). This starts from each line as it's parsed:
+- R11: A line is accepted exactly when it parses, its SEQ is in sequence, and either the base has it
+  or it can be applied. That takes at least one change, deleting only existing entries, and leaving
+  numbers unique. It's applied exactly when its SEQ is above the base's.
+- A log that ends below the base's SEQ is damage. Damage names the right line.
+
+The calls on files (src/folder.stet, src/main.stet):
+- Adding to the log writes the commit's line once, at the log's recorded end, and only succeeds
+  after a sync that follows it. If either fails, it tries to cut the log back.
+- A checkpoint writes the committed state, syncs, renames, cuts to nothing and syncs, in that order.
+- After either has failed, every later one fails without writing its line or its base.
+- Opening passes over no damage that a reader reports, and changes no file until the log has passed
+  its last check. After that, the driver only changes a file in a commit or a checkpoint.
+
+These are about calls that return, so they don't cover running out of memory. The claims about files
+don't say which file a call is on, or what a crash leaves in it. Those about a callback hold for the
+ones that this program passes, and see the calls made through `call_save` and `call_visit`.
 
 ## What's only tested
-- P7, P5: The driver's answers, against a model of two tables, across restarts and checkpoints
-  (src/model.tests). That covers gathering a transaction's changes for the commit step, and all
-  reads, such as `list` and `find`.
-- P6: Kills, power cuts and failing disks on a simulated machine, and a log that's cut at every byte
-  (src/crashes.tests). test/kill.sh kills the real program.
-- Which bytes are written to which file, and recognizing damage in them.
-- Parsing commands, the order of errors, and the exit codes. The limits on IDs, numbers and titles
-  are in their types, and are checked as each value is made.
+- P7, P5: The driver's answers, and the bytes of `log` and `base`, against a model of two tables,
+  across restarts and checkpoints (src/model.tests). Its runs have malformed lines, hundreds of
+  entries, and the last SEQs. No proof covers parsing a command, the order of its errors, printing
+  an answer, the exit codes, or the text of a log line or a base.
+- Splitting a file into lines, and recognizing a wrong form or CRC in a log line or a base. Each
+  file is tried with damage at every byte of its lines (src/folder.tests, src/formats.tests).
+- P6: Kills, power cuts and failing disks on a simulated machine, apart and together, and a log
+  that's cut at every byte (src/crashes.tests). src/power.tests has a power cut at each moment after
+  each single disk error or kill. test/kill.sh kills the real program.
 - 300,000 of the longest entries in one transaction (test/large.sh).
 
-One chain of failures isn't survived: forcing the log fails, the line can't be cut back or the program
-is killed first, and later the power fails. The line reads back like a saved one until then, so it
-and the lines after it may be lost.
+## What's checked as it runs
+The limits on IDs, numbers and titles are in their types, and are checked as each value is made. The
+runtime keeps the driver to the folder that it's given (package.stet).
 
-The runtime keeps the driver to the folder that it's given (package.stet).
+## What a power cut can still do
+The spec promises to survive kills. Power cuts are survived too, but for two known cases:
+- Forcing the log fails, the line isn't cut back, and later the power fails. The cut may have failed
+  too, or the program that wrote the line may have been killed first. The line reads back like a
+  saved one until then, so it and the lines after it may be lost.
+- The power fails while a commit's line is being written, and the disk keeps the line's end but not
+  all of the rest. By R11, opening then reports that line as damaged. Its commit was never answered,
+  and the lines before it are whole.
