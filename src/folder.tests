@@ -56,6 +56,12 @@ test "a file that can't be read isn't taken for a missing one" {
   expect open("d") fails IoFailure(found) and found == failure
 }
 
+test "a base that's a link to nothing isn't taken for an empty registry" {
+  io.make_folders("d/disk")
+  file_details.make_symlink("disk/base", "d/base")
+  expect open("d") fails IoFailure.base
+}
+
 test "a commit that fails is cut from the log, and nothing more is written" {
   var opened = open("d")
   opened.folder.append(1, addition(1))
