@@ -89,6 +89,9 @@ data Extent { whole_bytes: Size, torn_bytes: Size }
 
 // Passes each whole line to `add_line`, without its LF. Returns none if the file is missing.
 fn read_lines(path: Path, add_line: fn([u8]) fails Damage) -> Extent? {
+  // A file only counts as missing if nothing has its name, not even a link.
+  claim if succeeds and result is none { file_details.metadata(follow: false) returned none }
+
   var reader = io.reader(path) catch io.Error { reason: :missing, .. } { return none }
   var whole_bytes: Size = 0
   while reader.read_until('\n') is some(line) {

@@ -62,6 +62,35 @@ test "a base that's a link to nothing isn't taken for an empty registry" {
   expect open("d") fails IoFailure.base
 }
 
+type NotAFile = nothing | folder | pipe
+
+test "a data file's name that leads to anything but a file is a failure, and changes nothing" {
+  (name, failure) = each(("log", IoFailure.log), ("base", IoFailure.base))
+  (found, is_linked) = (each(NotAFile.all), each(true, false))
+  if found is :nothing and not is_linked { return }
+
+  Fs.write_file("d/base.new", "B")
+  path: Path = if is_linked { "d/target" } else { "d/{name}" }
+  if is_linked { file_details.make_symlink("target", "d/{name}") }
+  match found {
+    :nothing => {}
+    :folder => io.make_folders(path)
+    :pipe => file_details.make_pipe(path, 0o666)
+  }
+
+  before = copy Fs.files
+  expect open("d") fails IoFailure(named) and named == failure
+  expect Fs.files == before
+}
+
+test "a link to a file in the folder is followed" {
+  write_both_files()
+  name: Str = each("log", "base")
+  io.rename("d/{name}", "d/target")
+  file_details.make_symlink("target", "d/{name}")
+  expect open("d").state.records.keys() == [1, 2, 3, 4]
+}
+
 test "a commit that fails is cut from the log, and nothing more is written" {
   var opened = open("d")
   opened.folder.append(1, addition(1))

@@ -7,7 +7,7 @@ expect() {
   expected_code=$1 expected_out=$2 expected_err=$3
   shift 3
   code=0
-  "$PROGRAM" "$@" > out 2> err || code=$?
+  timeout 60 "$PROGRAM" "$@" > out 2> err || code=$?
   if [ "$code|$(cat out)|$(cat err)" != "$expected_code|$(printf "$expected_out")|$expected_err" ]; then
     echo "with arguments '$*', got exit code $code: $(cat out err)"
     exit 1
@@ -37,6 +37,17 @@ for folder in '' no/parent d/base d/base/below /dev/null; do
 done
 test ! -e no
 test ! -e a
+
+# What isn't a file in the folder is neither read nor waited for, and gets just one line.
+: > outside
+for name in log base; do
+  for make in mkfifo 'ln -s nowhere' 'ln -s ../outside' 'ln -s ../nowhere' 'ln -s /dev/null'; do
+    rm -rf odd
+    mkdir odd
+    $make odd/$name
+    expect 4 '' "io $name" odd < /dev/null
+  done
+done
 
 expect 4 '' 'io standard input' whole < .
 code=0
