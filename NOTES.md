@@ -7,6 +7,9 @@
 - Should a last log line that a power cut tore in the middle be dropped? If its LF reached the disk,
   R11 makes it damage, though its commit was never answered. R11 is followed, so the folder won't
   open until that line is removed by hand.
+- Should `log` or `base` be allowed to be a link? One that leads out of the folder gives `io FILE`,
+  but after a line from the runtime that says why, where the spec asks for one line. Refusing every
+  link would give one line, and would also refuse those inside the folder, which work today.
 
 ## Rules that must always hold
 1. No two committed entries ever hold the same number.
@@ -27,8 +30,8 @@
 - A standard stream that fails ends the driver with `io standard input` or `io standard output`, and
   exit 4. A closed output pipe ends it by its signal.
 - The driver has no options, so `--help` names a folder.
-- A data file that's a link to somewhere outside the folder gives `io FILE`, after a line from the
-  runtime that says why.
+- `log` or `base` is only missing if nothing has its name. It may be a link to a file in the folder.
+  Anything else that isn't a file gives `io FILE`, such as a pipe or a link to nothing.
 - In the files, a number in lower case is damage, and so are changes that aren't in strictly
   ascending order of ID, even in a line that's skipped. An empty `base` is damage.
 - An applied log line that puts a record as it already was isn't damage, and it takes its SEQ.

@@ -87,12 +87,19 @@ fn read_base(folder: Path) -> State {
 // How many of a file's bytes come up to its last LF, and how many after it.
 data Extent { whole_bytes: Size, torn_bytes: Size }
 
-// Passes each whole line to `add_line`, without its LF. Returns none if the file is missing.
-fn read_lines(path: Path, add_line: fn([u8]) fails Damage) -> Extent? {
+// Opens a data file to read it, or returns none if it's missing.
+fn open_data_file(path: Path) -> io.File? {
   // A file only counts as missing if nothing has its name, not even a link.
   claim if succeeds and result is none { file_details.metadata(follow: false) returned none }
 
-  var reader = io.reader(path) catch io.Error { reason: :missing, .. } { return none }
+  if file_details.metadata(path, follow: false) is none { return none }
+  file_details.open_regular_file(path)
+}
+
+// Passes each whole line to `add_line`, without its LF. Returns none if the file is missing.
+fn read_lines(path: Path, add_line: fn([u8]) fails Damage) -> Extent? {
+  file = try open_data_file(path)
+  var reader = file.reader()
   var whole_bytes: Size = 0
   while reader.read_until('\n') is some(line) {
     has_line_feed = reader.position() > whole_bytes + line.size

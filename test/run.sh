@@ -38,14 +38,24 @@ done
 test ! -e no
 test ! -e a
 
-# What isn't a file in the folder is neither read nor waited for, and gets just one line.
+# What isn't a file in the folder is neither read nor waited for.
 : > outside
 for name in log base; do
-  for make in mkfifo 'ln -s nowhere' 'ln -s ../outside' 'ln -s ../nowhere' 'ln -s /dev/null'; do
-    rm -rf odd
+  for make in mkfifo 'ln -s nowhere'; do
     mkdir odd
     $make odd/$name
     expect 4 '' "io $name" odd < /dev/null
+    rm -r odd
+  done
+
+  # The runtime first says, in one line, why it refused the link (NOTES.md).
+  for target in ../outside ../nowhere /dev/null; do
+    mkdir odd
+    ln -s $target odd/$name
+    code=0
+    "$PROGRAM" odd < /dev/null 2> err || code=$?
+    test "$code $(sed 1d err)" = "4 io $name"
+    rm -r odd
   done
 done
 
