@@ -74,3 +74,14 @@ test "a commit that can't be saved doesn't become current" {
   registry.abort()
   expect registry.get(1) is not none and Registry.open("d").get(1) is not none
 }
+
+test "a registry that's left open doesn't undo a commit that another has made since" {
+  var first = with_moss_and_fern()
+  var second = Registry.open("d")
+  second.begin()
+  second.put(3, Record { number: "CHE-1", title: "Salt" })
+  expect second.commit() == 2
+
+  first.checkpoint() catch IoFailure(_) {}
+  expect Registry.open("d").find("CHE-1") == [3]
+}
