@@ -10,6 +10,9 @@
 - Should `log` or `base` be allowed to be a link? One that leads out of the folder gives `io FILE`,
   but after a line from the runtime that says why, where the spec asks for one line. Refusing every
   link would give one line, and would also refuse those inside the folder, which work today.
+- Should opening lock the folder? The spec leaves it to the caller to keep a second process out, and
+  says nothing of one that opens a folder twice. There's no lock. Two that take turns can't undo each
+  other's commits (below), but two that work at the same moment can, whether processes or tasks.
 
 ## Rules that must always hold
 1. No two committed entries ever hold the same number.
@@ -37,3 +40,6 @@
 - An applied log line that puts a record as it already was isn't damage, and it takes its SEQ.
 - In the library, once a write has failed, every later commit of a change or checkpoint fails in the
   same way, until the folder is opened again. The failed commit's transaction stays open.
+- If a folder is opened twice, a write through one `Registry` leaves the other out of date. That one
+  still reads the old records, but its next commit of a change or checkpoint fails with `io log` or
+  `io base`, and changes no file. The same goes if `base` is replaced, or `log` resized, by hand.

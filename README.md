@@ -34,6 +34,9 @@ An operation that's refused fails with a `Refusal`. src/entry.stet has `parse_id
 `parse_title` for what a person types. A commit takes time for its own changes, and not for the
 entries that it leaves alone.
 
+Use one `Registry` for a folder at a time. Once another has written there, an older one reads the old
+records and fails to write, so open the folder again. Nothing keeps two from working at the same moment.
+
 ## What's proved
 The committed state (src/committed.stet, src/index.stet):
 - In every committed state, no two entries hold the same number, and the index has exactly the
@@ -92,6 +95,7 @@ ones that this program passes, and see the calls made through `call_save` and `c
 - P6: Kills, power cuts and failing disks on a simulated machine, apart and together, and a log
   that's cut at every byte (src/crashes.tests). src/power.tests has a power cut at each moment after
   each single disk error or kill. test/kill.sh kills the real program.
+- Two registries that take turns on a folder lose no answered commit (src/turns.tests).
 - 300,000 of the longest entries in one transaction (test/large.sh).
 
 ## What's checked as it runs

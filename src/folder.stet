@@ -28,6 +28,8 @@ IoFailure is Shown {
 
 pub unique type Folder {
   path: Path,
+  // The base that the log goes on from. It's kept open, so that no later one can be taken for it.
+  base: io.File?,
   // The log isn't opened for writing until it has to be, so a run that only reads creates no file.
   log: io.File? = none,
   log_size: Size,  // Where the log's last whole line ends.
@@ -55,16 +57,14 @@ pub fn open(path: Path) -> Opened {
   }
 
   make_if_absent(path)
-  base = read_base(path) catch io.Error(_) { fail IoFailure.base }
+  base = open_data_file("{path}/base") catch _ { fail IoFailure.base }
+  base_state = read_base(base) catch io.Error(_) { fail IoFailure.base }
 
-  var reader = LogReader.new(base)
-  found = read_lines("{path}/log", line => reader.add_line(line)) catch io.Error(_) {
-    fail IoFailure.log
-  }
+  var reader = LogReader.new(base_state)
+  extent = read_log(path, edit reader) catch io.Error(_) { fail IoFailure.log }
 
   state = reader.finish()
-  extent = found else Extent { whole_bytes: 0, torn_bytes: 0 }
-  var folder = Folder { path, log_size: extent.whole_bytes }
+  var folder = Folder { path, base, log_size: extent.whole_bytes }
   folder.tidy(is_torn: extent.torn_bytes > 0)
   Opened { folder, state, torn_bytes: extent.torn_bytes }
 }
@@ -77,15 +77,18 @@ fn make_if_absent(path: Path) {
   }
 }
 
-fn read_base(folder: Path) -> State {
+fn read_base(base: io.File?) -> State {
+  some(file) = base else return State.empty()
   var reader = BaseReader.new()
-  extent = read_lines("{folder}/base", line => reader.add_line(line)) else return State.empty()
+  extent = read_lines(file, line => reader.add_line(line))
   if extent.torn_bytes > 0 { fail Damage.base }
   reader.finish()
 }
 
-// How many of a file's bytes come up to its last LF, and how many after it.
-data Extent { whole_bytes: Size, torn_bytes: Size }
+fn read_log(folder: Path, edit reader: LogReader) -> Extent {
+  file = open_data_file("{folder}/log") else return Extent { whole_bytes: 0, torn_bytes: 0 }
+  read_lines(file, line => reader.add_line(line))
+}
 
 // Opens a data file to read it, or returns none if it's missing.
 fn open_data_file(path: Path) -> io.File? {
@@ -96,9 +99,11 @@ fn open_data_file(path: Path) -> io.File? {
   file_details.open_regular_file(path)
 }
 
-// Passes each whole line to `add_line`, without its LF. Returns none if the file is missing.
-fn read_lines(path: Path, add_line: fn([u8]) fails Damage) -> Extent? {
-  file = try open_data_file(path)
+// How many of a file's bytes come up to its last LF, and how many after it.
+data Extent { whole_bytes: Size, torn_bytes: Size }
+
+// Passes each whole line to `add_line`, without its LF.
+fn read_lines(file: io.File, add_line: fn([u8]) fails Damage) -> Extent {
   var reader = file.reader()
   var whole_bytes: Size = 0
   while reader.read_until('\n') is some(line) {
@@ -155,7 +160,7 @@ pub fn Folder.append(edit self, seq: Seq, net: NetChanges) {
   claim fails == (@failure is not none)
   claim if old @failure is not none { fails and io.File.write_at never called }
 
-  if @failure is some(earlier) { fail earlier }
+  @check_may_write()
   line = formats.log_line(seq, net)
   log = @take_log() catch _ { fail @stop_writing(:log) }
   {
@@ -195,7 +200,7 @@ pub fn Folder.checkpoint(edit self, state: State) {
   claim fails == (@failure is not none)
   claim if old @failure is not none { fails and io.create_new never called }
 
-  if @failure is some(earlier) { fail earlier }
+  @check_may_write()
   base: Path = "{@path}/base"
   new_base: Path = "{@path}/base.new"
   {
@@ -207,7 +212,23 @@ pub fn Folder.checkpoint(edit self, state: State) {
   }
 
   io.rename(new_base, base) catch _ { fail @stop_writing(:base) }  // This forces the folder too.
+  @base = open_data_file(base) catch _ { fail @stop_writing(:base) }
   @cut_log_to(0) catch _ { fail @stop_writing(:log) }
+}
+
+// Fails after an earlier failure, or if the folder has been opened again and written to. A write
+// would then undo those commits. Each of them makes the log longer, until the base is replaced.
+fn Folder.check_may_write(edit self) {
+  if @failure is some(earlier) { fail earlier }
+  if not (@has_same_base() catch _ { false }) { fail @stop_writing(:base) }
+
+  log = io.stat("{@path}/log") catch _ { fail @stop_writing(:log) }
+  if (log?.size else 0) != @log_size { fail @stop_writing(:log) }
+}
+
+fn Folder.has_same_base(self) -> Bool {
+  found = io.stat("{@path}/base") else return @base is none
+  @base is some(held) and held.stat().is_same_file(found)
 }
 
 fn Folder.cut_log_to(edit self, size: Size) {
