@@ -120,6 +120,12 @@ fn read_lines(file: io.File, add_line: fn([u8]) fails Damage) -> Extent {
 fn Folder.tidy(edit self, is_torn: Bool) {
   claim if succeeds { io.sync returned _ or io.File.sync returned _ }
 
+  // R12: It only cuts a log that's torn, and only at its recorded end.
+  claim before io.File.resize(_, size) { is_torn and size == old @log_size }
+  claim if succeeds {
+    @log_size == old @log_size and (not is_torn or io.File.resize returned _)
+  }
+
   // A whole last line may never have been forced. It's about to be shown and built on, so a power
   // cut mustn't take it away. Even an empty log is forced: if a power cut undid a checkpoint's
   // emptying of it, the next line would lie on top of the old ones.
@@ -155,6 +161,8 @@ pub fn Folder.append(edit self, seq: Seq, net: NetChanges) {
   claim after io.File.write_at failed _ { system.Disk.truncate_and_reopen called }
   claim after io.File.sync failed _ { system.Disk.truncate_and_reopen called }
   claim before system.Disk.truncate_and_reopen(_, size) { size == old @log_size }
+  claim io.File.resize never called
+  claim if succeeds { system.Disk.truncate_and_reopen never called }
 
   // After a failure, nothing more is written.
   claim fails == (@failure is not none)
@@ -180,9 +188,9 @@ pub fn Folder.append(edit self, seq: Seq, net: NetChanges) {
 // Saves the state as the base, and empties the log (R10).
 pub fn Folder.checkpoint(edit self, state: State) {
   // The base is only replaced by a file that has been forced to storage, and the log is only
-  // emptied after that.
+  // emptied after a rename that forces the folder.
   claim before io.rename(_, _, _) { io.File.sync returned _ }
-  claim before io.File.resize(_, _) { io.rename returned _ }
+  claim before io.File.resize(_, _) { io.rename(durable: true) returned _ }
 
   // That sync comes after the whole state has been written.
   claim before io.rename(_, _, _) {

@@ -119,6 +119,9 @@ pub fn Registry.commit(edit self) -> Seq {
       and was.shows_changes()
       and was.state.seq == 999_999_999_999_999_999)
 
+  // Nothing else refuses it.
+  claim if fails Refusal(refusal) { refusal is :no_transaction | :duplicate(_) | :full }
+
   // R7: What the reads showed is now committed.
   claim if succeeds { not @is_in_transaction and shows_the_same(self, was) }
 
@@ -175,6 +178,8 @@ fn Registry.end_transaction(edit self) {
 pub fn Registry.checkpoint(edit self) {
   claim @is_in_transaction == old @is_in_transaction and shows_the_same(self, old self)
   claim (fails Refusal.in_transaction) == old @is_in_transaction
+  claim if fails Refusal(refusal) { refusal is :in_transaction }
+  claim (fails IoFailure(_)) == (Folder.checkpoint failed _)
 
   // R10: It saves the committed state, and never in a transaction.
   claim before Folder.checkpoint(_, state) {
