@@ -6,7 +6,15 @@
 - Is FILE in `io FILE` a name or a path? It's the bare name: `log`, `base` or `base.new`.
 - Should a last log line that a power cut tore in the middle be dropped? If its LF reached the disk,
   R11 makes it damage, though its commit was never answered. R11 is followed, so the folder won't
-  open until that line is removed by hand.
+  open until that line is removed by hand. Forcing each line before its LF is written, and again
+  after, would avoid that with the same files, but a commit would take twice as long.
+- Should answered commits outlast a failed sync that's followed by a power cut? If the failed line
+  wasn't cut back, the next run builds on it, and the power cut can lose it and the commits after it.
+  Avoiding that would take writing the data afresh in each run, such as by a checkpoint that nobody
+  asked for. Until then, take a checkpoint first thing after an `io log`.
+- Does the registrar's application have to live in a project of its own, or in another language? The
+  library is a set of Stet modules that it's built with. A package would have to be handed its folder
+  by the application, and couldn't create it.
 - Should `log` or `base` be allowed to be a link? One that leads out of the folder gives `io FILE`,
   but after a line from the runtime that says why, where the spec asks for one line. Refusing every
   link would give one line, and would also refuse those inside the folder, which work today.
@@ -29,7 +37,8 @@
 - Opening forces the log to storage, even an empty one, so that a power cut can't undo what a read
   has shown, or bring back lines that a checkpoint dropped. If that fails, it's `io log`.
 - In a checkpoint, a failure to write or force `base.new` is `io base.new`. A failure of the rename,
-  or of forcing the folder, is `io base`. The new `base` keeps the old one's permissions.
+  or of forcing the folder, is `io base`. The new `base` keeps the old one's permissions. The first
+  one gets those of any new file, even if `log` has been made private.
 - A standard stream that fails ends the driver with `io standard input` or `io standard output`, and
   exit 4. A closed output pipe ends it by its signal.
 - The driver has no options, so `--help` names a folder.

@@ -17,7 +17,8 @@ input:
     BIO-2 2
     end 2
 
-An application calls the library, src/registry.stet. This swaps those two numbers:
+An application calls the library, src/registry.stet. It isn't a package that `stet add` can take, so
+the application has to be built with these modules in its src/. This swaps those two numbers:
 
     import ./entry { Record }
     import ./registry { Registry }
@@ -34,8 +35,9 @@ An operation that's refused fails with a `Refusal`. src/entry.stet has `parse_id
 `parse_title` for what a person types. A commit takes time for its own changes, and not for the
 entries that it leaves alone.
 
-Use one `Registry` for a folder at a time. Once another has written there, an older one reads the old
-records and fails to write, so open the folder again. Nothing keeps two from working at the same moment.
+Use one `Registry` for a folder at a time. Once another has written there, an older one reads the
+old records and fails to write, so open the folder again. There's no lock, so the caller has to keep
+two from working at the same moment.
 
 ## What's proved
 The committed state (src/committed.stet, src/index.stet):
@@ -76,10 +78,13 @@ Replaying the log (`LogReader` in src/formats.stet). This starts from each line 
 The calls on files (src/folder.stet, src/main.stet):
 - Adding to the log writes the commit's line once, at the log's recorded end, and only succeeds
   after a sync that follows it. If either fails, it tries to cut the log back.
-- A checkpoint writes the committed state, syncs, renames, cuts to nothing and syncs, in that order.
+- A checkpoint writes the committed state, syncs, renames and forces the folder, cuts to nothing and
+  syncs, in that order.
 - After either has failed, every later one fails without writing its line or its base.
 - Opening passes over no damage that a reader reports, and changes no file until the log has passed
-  its last check. After that, the driver only changes a file in a commit or a checkpoint.
+  its last check. It only cuts the log at its recorded end. After that, the driver only changes a
+  file in a commit or a checkpoint.
+- A data file is only taken for missing if a look for its name found nothing, not even a link.
 
 These are about calls that return, so they don't cover running out of memory. The claims about files
 don't say which file a call is on, or what a crash leaves in it. Those about a callback hold for the
@@ -90,8 +95,10 @@ ones that this program passes, and see the calls made through `call_save` and `c
   across restarts and checkpoints (src/model.tests). Its runs have malformed lines, hundreds of
   entries, and the last SEQs. No proof covers parsing a command, the order of its errors, printing
   an answer, the exit codes, or the text of a log line or a base.
-- Splitting a file into lines, and recognizing a wrong form or CRC in a log line or a base. Each
-  file is tried with damage at every byte of its lines (src/folder.tests, src/formats.tests).
+- Splitting a file into lines, finding where the log's last whole line ends, reading a base's
+  records, and recognizing a wrong form or CRC. Each file is tried with damage at every byte of its
+  lines (src/folder.tests, src/formats.tests).
+- That a commit or a checkpoint succeeds when the disk works. The claims let any write fail.
 - P6: Kills, power cuts and failing disks on a simulated machine, apart and together, and a log
   that's cut at every byte (src/crashes.tests). src/power.tests has a power cut at each moment after
   each single disk error or kill. test/kill.sh kills the real program.
@@ -106,7 +113,7 @@ runtime keeps the driver to the folder that it's given (package.stet).
 The spec promises to survive kills. Power cuts are survived too, but for two known cases:
 - Forcing the log fails, the line isn't cut back, and later the power fails. The cut may have failed
   too, or the program that wrote the line may have been killed first. The line reads back like a
-  saved one until then, so it and the lines after it may be lost.
+  saved one until then, so it and the lines after it may be lost, though those were answered `ok`.
 - The power fails while a commit's line is being written, and the disk keeps the line's end but not
-  all of the rest. By R11, opening then reports that line as damaged. Its commit was never answered,
-  and the lines before it are whole.
+  all of the rest. That can happen to a short line too, if it spans two sectors. By R11, opening then
+  reports that line as damaged. Its commit was never answered, and the lines before it are whole.
