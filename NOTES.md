@@ -1,26 +1,7 @@
 # Notes
 
 ## Open questions about the spec
-- How is an unassigned number written in `log` and `base`? R2 allows `-` "in `put` only", and the
-  file formats don't say. It's written and read as `-`, as `get` and `dump` show it.
-- Is FILE in `io FILE` a name or a path? It's the bare name: `log`, `base` or `base.new`.
-- Should a last log line that a power cut tore in the middle be dropped? If its LF reached the disk,
-  R11 makes it damage, though its commit was never answered. R11 is followed, so the folder won't
-  open until that line is removed by hand. Forcing each line before its LF is written, and again
-  after, would avoid that with the same files, but a commit would take twice as long.
-- Should answered commits outlast a failed sync that's followed by a power cut? If the failed line
-  wasn't cut back, the next run builds on it, and the power cut can lose it and the commits after it.
-  Avoiding that would take writing the data afresh in each run, such as by a checkpoint that nobody
-  asked for. Until then, take a checkpoint first thing after an `io log`.
-- Does the registrar's application have to live in a project of its own, or in another language? The
-  library is a set of Stet modules that it's built with. A package would have to be handed its folder
-  by the application, and couldn't create it.
-- Should `log` or `base` be allowed to be a link? One that leads out of the folder gives `io FILE`,
-  but after a line from the runtime that says why, where the spec asks for one line. Refusing every
-  link would give one line, and would also refuse those inside the folder, which work today.
-- Should opening lock the folder? The spec leaves it to the caller to keep a second process out, and
-  says nothing of one that opens a folder twice. There's no lock. Two that take turns can't undo each
-  other's commits (below), but two that work at the same moment can, whether processes or tasks.
+None.
 
 ## Rules that must always hold
 1. No two committed entries ever hold the same number.
@@ -30,8 +11,17 @@
 4. The index shows every assigned number with its holder, in order, and nothing else.
 5. A commit that was answered `ok` is never lost, whenever the program is killed, even in a checkpoint.
 6. Damaged files are reported and left as they are. They're never taken for good ones.
+7. `assign` and `pack` leave each entry concerned with a number in the block that no other entry
+   holds. They change no title and no other entry, and after an error nothing has changed.
+8. `assign` and `next` never pass over a free number, and `no-room` is only answered when the entries
+   really don't fit.
+9. `pack` leaves no gap before the block's last held number, and keeps the entries in the order that
+   `block` showed.
 
 ## Other rules
+- In the library, `assign` with no IDs moves nothing, and succeeds in a transaction.
+- An unassigned number is `-` in `log` and `base`, as `get` and `dump` show it.
+- FILE in `io FILE` is the bare name: `log`, `base` or `base.new`.
 - A run that only reads creates no file. The first commit that changes something creates `log`, and
   so does a checkpoint.
 - Opening forces the log to storage, even an empty one, so that a power cut can't undo what a read
@@ -43,7 +33,8 @@
   exit 4. A closed output pipe ends it by its signal.
 - The driver has no options, so `--help` names a folder.
 - `log` or `base` is only missing if nothing has its name. It may be a link to a file in the folder.
-  Anything else that isn't a file gives `io FILE`, such as a pipe or a link to nothing.
+  Anything else that isn't a file gives `io FILE`, such as a pipe or a link to nothing. So does a
+  link that leads out of the folder, but after a line from the runtime that says why.
 - In the files, a number in lower case is damage, and so are changes that aren't in strictly
   ascending order of ID, even in a line that's skipped. An empty `base` is damage.
 - An applied log line that puts a record as it already was isn't damage, and it takes its SEQ.
@@ -52,3 +43,10 @@
 - If a folder is opened twice, a write through one `Registry` leaves the other out of date. That one
   still reads the old records, but its next commit of a change or checkpoint fails with `io log` or
   `io base`, and changes no file. The same goes if `base` is replaced, or `log` resized, by hand.
+- There's no lock, so two that work on a folder at the same moment can undo each other's commits,
+  whether they're processes or tasks. The caller has to prevent that.
+- A last log line that a power cut tore in the middle is damage if its LF reached the disk, though its
+  commit was never answered. The folder won't open until that line is removed by hand.
+- If a failed sync isn't cut back, a later power cut can lose that line and the answered commits after
+  it. To avoid that, take a checkpoint first thing after an `io log`.
+- The library is a set of Stet modules that an application is built with, and not a separate package.
