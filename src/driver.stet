@@ -17,6 +17,7 @@ table Command | argument_count: Int | needs_transaction: Bool {
   range       | 2                   | false
   dump        | 0                   | false
   checkpoint  | 0                   | false
+  unassigned  | 0                   | false
 }
 
 // What can be wrong with a line itself.
@@ -92,6 +93,10 @@ fn perform(
     }
     :dump => {
       count = library.dump((id, record) => print(entry_line(id, record)))
+      return print("end {count}\n")
+    }
+    :unassigned => {
+      count = library.unassigned((id, record) => print(entry_line(id, record)))
       return print("end {count}\n")
     }
   }

@@ -174,3 +174,13 @@ test "a write that fails ends the driver, with no answer" {
     expect_answers([("dump", "end 0")])
   })
 }
+
+test "unassigned shows the working entries that have no number, by ID" {
+  with_files([], () => expect_answers([
+    ("unassigned\nunassigned x", "end 0\nerror extra"),
+    ("begin\nput 10 - Moss\nput 9 - Fern\nput 2 A Salt\ncommit", "ok\nok\nok\nok\nok 1"),
+    ("begin\nput 2 - Salt\nput 9 B Fern", "ok\nok\nok"),
+    ("unassigned", "entry 2 - Salt\nentry 10 - Moss\nend 2"),
+    ("abort\nunassigned", "ok\nentry 9 - Fern\nentry 10 - Moss\nend 2"),
+  ]))
+}

@@ -29,7 +29,7 @@ table SomeTitle | text: Str {
 // First words, of which the last three are no command.
 const first_words: List<Text> = [
   "begin", "put", "del", "commit", "abort", "get", "find", "list", "range", "dump", "checkpoint",
-  "", "PUT", "list\r",
+  "unassigned", "", "PUT", "list\r",
 ]
 
 // Words on both sides of each limit on an ID, a number and a title, and one that isn't UTF-8.
@@ -73,6 +73,7 @@ type Step =
   | range(SomeNumber, SomeNumber)
   | dump
   | checkpoint
+  | unassigned
   | words(FirstWord, List<OddWord>)  // Most of these are malformed.
   | bytes(List<u8>)
 
@@ -86,7 +87,8 @@ fn Step.line(self) -> List<u8> {
     :get(id) => "get {id.value}"
     :find(number) => "find {number.text}"
     :range(low, high) => "range {low.text} {high.text}"
-    :begin | :commit | :abort | :list | :dump | :checkpoint => "{self}".trim_prefix(":")
+    :begin | :commit | :abort | :list | :dump | :checkpoint | :unassigned =>
+      "{self}".trim_prefix(":")
   }
 
   text.into_bytes()
@@ -144,7 +146,7 @@ table argument_count(command: Str) -> Int? {
   "put"                    => 3
   "range"                  => 2
   "del" or "get" or "find" => 1
-  "begin" or "commit" or "abort" or "list" or "dump" or "checkpoint" => 0
+  "begin" or "commit" or "abort" or "list" or "dump" or "checkpoint" or "unassigned" => 0
   else                     => none
 }
 
@@ -227,6 +229,7 @@ fn Model.perform(edit self, line: [u8]) -> Text {
       return counted(inside.map(((number, id)) => "{number} {id}"))
     }
     "dump" => return counted(rows.map(row => row.line()))
+    "unassigned" => return counted(rows.filter(row => row.number == "-").map(row => row.line()))
     else => panic("it has no count of arguments")
   }
 
@@ -288,7 +291,16 @@ fn busy_step(edit rng: random.Rng) -> Step {
   number = pick(edit rng, SomeNumber.all)
   put = Step.put(id, if rng.below(5) == 0 { none } else { number }, pick(edit rng, SomeTitle.all))
   range = Step.range(number, pick(edit rng, SomeNumber.all))
-  others: List<Step> = [:abort, :get(id), :find(number), :list, range, :dump, :checkpoint]
+  others: List<Step> = [
+    :abort,
+    :get(id),
+    :find(number),
+    :list,
+    range,
+    :dump,
+    :checkpoint,
+    :unassigned,
+  ]
   common: List<Step> = [:begin, :begin, put, put, put, :del(id), :commit]
   if rng.below(3) == 0 { pick(edit rng, others) } else { pick(edit rng, common) }
 }

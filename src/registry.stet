@@ -247,7 +247,17 @@ pub fn Registry.dump<E>(self, visit: fn(Id, Record) fails E) -> Size {
 
   claim if succeeds { result == call_visit.calls.size }
 
-  ids = @working.ids(@state)
+  @visit_each(@working.ids(@state), visit)
+}
+
+// As `dump`, for the entries that have no number.
+pub fn Registry.unassigned<E>(self, visit: fn(Id, Record) fails E) -> Size {
+  var ids = @working.ids(@state)
+  ids.retain(id => @get(id)?.number is none)
+  @visit_each(ids, visit)
+}
+
+fn Registry.visit_each<E>(self, ids: [Id], visit: fn(Id, Record) fails E) -> Size {
   for at, id in ids {
     invariant every call_visit(earlier, _, _) returned _ { at == ids.size or earlier < ids[at] }
     invariant every done in ids[..at] { call_visit(done) returned _ }
@@ -258,5 +268,5 @@ pub fn Registry.dump<E>(self, visit: fn(Id, Record) fails E) -> Size {
   ids.size
 }
 
-// A claim can't name the calls of a parameter, so `dump` makes them through this.
+// A claim can't name the calls of a parameter, so `visit_each` makes them through this.
 fn call_visit<E>(id: Id, record: Record, visit: fn(Id, Record) fails E) { visit(id, record) }
