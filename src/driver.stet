@@ -1,5 +1,6 @@
 // The driver's language: one line in, and its answer out.
 import io
+import ./block { Block }
 import ./entry { Id, Number, Record }
 import ./folder
 import ./index { Conflict, Pair }
@@ -18,6 +19,8 @@ table Command | argument_count: Int | needs_transaction: Bool {
   dump        | 0                   | false
   checkpoint  | 0                   | false
   unassigned  | 0                   | false
+  block       | 2                   | false
+  next        | 2                   | false
 }
 
 // What can be wrong with a line itself.
@@ -29,6 +32,7 @@ table Mistake | word: Str {
   bad_id      | "bad-id"
   bad_number  | "bad-number"
   bad_title   | "bad-title"
+  bad_block   | "bad-block"
 }
 
 // Carries out a line, which has no LF, and passes each line of its answer to `print`.
@@ -99,6 +103,11 @@ fn perform(
       count = library.unassigned((id, record) => print(entry_line(id, record)))
       return print("end {count}\n")
     }
+    :block => return print_pairs(library.block(read_block(arguments[0], arguments[1])), print)
+    :next => {
+      free = library.next(read_block(arguments[0], arguments[1]))
+      return print(if free is some(number) { "number {number}\n" } else { "none\n" })
+    }
   }
 
   print("ok\n")
@@ -107,6 +116,10 @@ fn perform(
 fn read_id(word: Str) -> Id { entry.parse_id(word) else fail Mistake.bad_id }
 
 fn read_number(word: Str) -> Number { entry.parse_number(word) else fail Mistake.bad_number }
+
+fn read_block(first: Str, last: Str) -> Block {
+  Block.between(read_number(first), read_number(last)) else fail Mistake.bad_block
+}
 
 fn read_record(number_word: Str, title: Str) -> Record {
   number: Number? = if number_word == entry.unassigned { none } else { read_number(number_word) }

@@ -184,3 +184,13 @@ test "unassigned shows the working entries that have no number, by ID" {
     ("abort\nunassigned", "ok\nentry 9 - Fern\nentry 10 - Moss\nend 2"),
   ]))
 }
+
+test "block and next go in counting order, and see the working records" {
+  with_files([], () => expect_answers([
+    ("begin\nput 1 B10 x\nput 3 B9 x\nput 4 B09 x\ncommit", "ok\nok\nok\nok\nok 1"),
+    ("next b9 B99\nnext B9 B10\nnext B8 B10", "number B11\nnone\nnumber B8"),
+    ("begin\nput 2 B9 x\nblock B2 b10", "ok\nok\nB9 2\nB9 3\nB10 1\nend 3"),
+    ("del 1\ndel 3\nnext B9 B10", "ok\nok\nnumber B10"),
+    ("abort\nblock B2 B10", "ok\nB9 3\nB10 1\nend 2"),
+  ]))
+}

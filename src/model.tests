@@ -29,7 +29,7 @@ table SomeTitle | text: Str {
 // First words, of which the last three are no command.
 const first_words: List<Text> = [
   "begin", "put", "del", "commit", "abort", "get", "find", "list", "range", "dump", "checkpoint",
-  "unassigned", "", "PUT", "list\r",
+  "unassigned", "block", "next", "", "PUT", "list\r",
 ]
 
 // Words on both sides of each limit on an ID, a number and a title, and one that isn't UTF-8.
@@ -143,11 +143,11 @@ fn counted(lines: [Text]) -> Text { (lines + ["end {lines.size}"]).join("\n") }
 fn Row.line(self) -> Text { "entry {@id} {@number} {@title}" }
 
 table argument_count(command: Str) -> Int? {
-  "put"                    => 3
-  "range"                  => 2
-  "del" or "get" or "find" => 1
+  "put"                        => 3
+  "range" or "block" or "next" => 2
+  "del" or "get" or "find"     => 1
   "begin" or "commit" or "abort" or "list" or "dump" or "checkpoint" or "unassigned" => 0
-  else                     => none
+  else                         => none
 }
 
 data Wrong { word: Text }
@@ -170,6 +170,58 @@ fn as_title(text: Str) -> Text {
   has_control = text.char_list().any(char => Int(char) is 0..=0x1f | 0x7f)
   if text.is_empty() or text.size > 200 or has_control { fail Wrong { word: "bad-title" } }
   text
+}
+
+// A block. The model counts on the text itself, and never works out what a run of digits is worth.
+data Ends { first: Text, last: Text }
+
+fn as_block(first: Str, last: Str) -> Ends {
+  ends = Ends { first: as_number(first), last: as_number(last) }
+  if not ends.reaches(ends.last) { fail Wrong { word: "bad-block" } }
+  ends
+}
+
+fn run_start(number: Str) -> Int {
+  (number.bytes.find_last_where(byte => not byte.is_digit()) else -1) + 1
+}
+
+fn counting_key(number: Str) -> (Int, Text) { (number.size, number) }
+
+// Counting from FIRST comes to this number, if it isn't stopped at LAST.
+fn Ends.reaches(self, number: Str) -> Bool {
+  at = run_start(@first)
+  at < @first.size
+    and run_start(number) == at
+    and number[..at] == @first[..at]
+    and counting_key(number) >= counting_key(@first)
+    and (number.size == @first.size or number[at] != '0')
+}
+
+fn Ends.has(self, number: Str) -> Bool {
+  @reaches(number) and counting_key(number) <= counting_key(@last)
+}
+
+fn plus_one(number: Str) -> Text {
+  kept = number.trim_end_chars("9")
+  zeros = "0".repeat(number.size - kept.size)
+  if run_start(kept) == kept.size { return "{kept}1{zeros}" }
+  "{kept[..kept.size - 1]}{Char(kept[kept.size - 1] + 1)}{zeros}"
+}
+
+expect plus_one("A09") == "A10" and plus_one("A-99") == "A-100" and plus_one("9") == "10"
+
+fn Ends.pairs(self, rows: [Row]) -> List<(Text, Int)> {
+  pairs_in(rows).filter(pair => @has(pair.0)).sorted_by(pair => (counting_key(pair.0), pair.1))
+}
+
+fn Ends.earliest_free(self, rows: [Row]) -> Text? {
+  var number = copy @first
+  while rows.any(row => row.number == number) {
+    if number == @last { return none }
+    number = plus_one(number)
+  }
+
+  number
 }
 
 // Returns all that's printed for a line.
@@ -230,6 +282,14 @@ fn Model.perform(edit self, line: [u8]) -> Text {
     }
     "dump" => return counted(rows.map(row => row.line()))
     "unassigned" => return counted(rows.filter(row => row.number == "-").map(row => row.line()))
+    "block" => {
+      inside = as_block(words[1], words[2]).pairs(rows)
+      return counted(inside.map(((number, id)) => "{number} {id}"))
+    }
+    "next" => {
+      number = as_block(words[1], words[2]).earliest_free(rows) else return "none"
+      return "number {number}"
+    }
     else => panic("it has no count of arguments")
   }
 
@@ -339,6 +399,8 @@ fn wide_line(edit rng: random.Rng, count: Int) -> Text {
     "get {id}",
     "find N{rng.below(count)}",
     "range {number} N{rng.below(count)}",
+    "block N{rng.below(count)} {number}",
+    "next N{rng.below(count)} {number}",
   ]
 
   pick(edit rng, lines)
@@ -361,6 +423,44 @@ test "runs on hundreds of entries agree with the model" (seed: Int) with scenari
   })
 
   expect_agreement(runs.map(lines => lines.map(line => Step.bytes(copy line.bytes))))
+}
+
+// A number near where its run of digits grows, or now and then one that only looks like that.
+fn near_number(edit rng: random.Rng, prefix: Str, around: Int) -> Text {
+  value = max(around - 4 + rng.below(8), 0)
+  if rng.below(5) > 0 { return "{prefix}{value}" }
+  odd: List<Text> = ["0{value}", "00{value}", "{value}0", "{value}A", "-{value}", "1-{value}", ""]
+  prefix + pick(edit rng, odd)
+}
+
+// A step on a few entries, which crowd a few small blocks that overlap.
+fn block_line(edit rng: random.Rng, prefix: Str, around: Int) -> Text {
+  numbers = List.filled_by(3, _ => near_number(edit rng, prefix, around))
+  ends = numbers[1..].sorted_by(number => counting_key(number)).join(" ")
+  id = 7 + rng.below(6)
+  lines: List<Text> = [
+    "begin",
+    "begin",
+    "put {id} {numbers[0]} Title {id}",
+    "put {id} {numbers[0]} Other {id}",
+    "put {id} {numbers[0]} x",
+    "put {id} - Late {id}",
+    pick(edit rng, ["del {id}", "abort", "unassigned", "dump"]),
+    "commit",
+    "block {ends}",
+    "next {ends}",
+  ]
+
+  pick(edit rng, lines)
+}
+
+test "runs on crowded blocks agree with the model" (seed: Int) with scenarios {
+  var rng = random.new(seed)
+  prefix: Text = pick(edit rng, ["", "0", "b-", "B0", "7-"])
+  around = pick(edit rng, [1, 10, 100, 10_000_000_000_000])
+  expect_agreement(List.filled_by(2, _ => List.filled_by(200, _ => {
+    Step.bytes(block_line(edit rng, prefix, around).into_bytes())
+  })))
 }
 
 test "malformed lines among busy ones agree with the model" (seed: Int) with scenarios {

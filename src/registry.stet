@@ -1,6 +1,9 @@
 // The library that a registrar's application calls: entries with unique project numbers, kept in a
 // folder. Only one process may use a folder at once. If it opens one twice, a write through either
 // Registry leaves the other out of date: that one still reads the old records, but fails to write.
+part numbering
+
+import ./block { Block }
 import ./committed { State }
 import ./entry { Change, Id, Number, Record, Seq }
 import ./folder { Folder, IoFailure, Opened }
