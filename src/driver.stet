@@ -4,7 +4,7 @@ import ./block { Block }
 import ./entry { Id, Number, Record }
 import ./folder
 import ./index { Conflict, Pair }
-import ./registry { Refusal, Registry }
+import ./registry { Move, Refusal, Registry }
 
 table Command | argument_count: Int | needs_transaction: Bool {
   begin       | 0                   | false
@@ -21,6 +21,7 @@ table Command | argument_count: Int | needs_transaction: Bool {
   unassigned  | 0                   | false
   block       | 2                   | false
   next        | 2                   | false
+  assign      | 3                   | true
 }
 
 // What can be wrong with a line itself.
@@ -51,7 +52,8 @@ pub fn answer(edit library: Registry, line: [u8], print: fn([u8]) fails io.Error
   }
 }
 
-// Returns the command with exactly as many arguments as it takes.
+// Returns the command with exactly as many arguments as it takes. The title of `put` and the IDs of
+// `assign` are each one argument, which is the rest of the line.
 fn split_command(line: [u8]) -> (Command, List<Str>) {
   text = line.utf8() else fail Mistake.bad_text
   (name, after_name) = text.cut(' ')
@@ -60,8 +62,8 @@ fn split_command(line: [u8]) -> (Command, List<Str>) {
   var arguments = List<Str>(), rest = after_name
   for position in 1..=command.argument_count {
     remaining = rest else fail Mistake.missing
-    is_title = command is :put and position == command.argument_count
-    (argument, after) = if is_title { (remaining, none) } else { remaining.cut(' ') }
+    is_rest = command is :put | :assign and position == command.argument_count
+    (argument, after) = if is_rest { (remaining, none) } else { remaining.cut(' ') }
     arguments.push(argument)
     rest = after
   }
@@ -108,12 +110,18 @@ fn perform(
       free = library.next(read_block(arguments[0], arguments[1]))
       return print(if free is some(number) { "number {number}\n" } else { "none\n" })
     }
+    :assign => {
+      moves = library.assign(read_block(arguments[0], arguments[1]), read_ids(arguments[2]))
+      return print_moves(moves, print)
+    }
   }
 
   print("ok\n")
 }
 
 fn read_id(word: Str) -> Id { entry.parse_id(word) else fail Mistake.bad_id }
+
+fn read_ids(words: Str) -> List<Id> { words.split(' ').map(word => read_id(word)) }
 
 fn read_number(word: Str) -> Number { entry.parse_number(word) else fail Mistake.bad_number }
 
@@ -139,6 +147,14 @@ fn print_pairs(pairs: [Pair], print: fn([u8]) fails io.Error) {
   print("end {pairs.size}\n")
 }
 
+fn print_moves(moves: [Move], print: fn([u8]) fails io.Error) {
+  for move in moves {
+    print("moved {move.id} {move.from else entry.unassigned} {move.to}\n")
+  }
+
+  print("end {moves.size}\n")
+}
+
 fn refusal_words(refusal: Refusal) -> Text {
   match refusal {
     :no_transaction => "no-transaction"
@@ -146,5 +162,7 @@ fn refusal_words(refusal: Refusal) -> Text {
     :absent => "absent"
     :duplicate(Conflict { number, first, second }) => "duplicate {number} {first} {second}"
     :full => "full"
+    :repeated => "repeated"
+    :no_room => "no-room"
   }
 }

@@ -194,3 +194,13 @@ test "block and next go in counting order, and see the working records" {
     ("abort\nblock B2 B10", "ok\nB9 3\nB10 1\nend 2"),
   ]))
 }
+
+test "assign doesn't free a number that's shared with an entry that isn't listed" {
+  with_files([], () => expect_answers([
+    ("begin\nput 1 A1 a\nput 2 A1 b\nput 3 A3 c\nput 4 A3 d", "ok\nok\nok\nok\nok"),
+    ("assign A1 A3 1 3", "error no-room"),
+    ("assign A1 A3 1", "moved 1 A1 A2\nend 1"),
+    ("assign A1 A3 2 1", "end 0"),
+    ("commit", "error duplicate A3 3 4"),
+  ]))
+}

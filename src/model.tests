@@ -29,7 +29,7 @@ table SomeTitle | text: Str {
 // First words, of which the last three are no command.
 const first_words: List<Text> = [
   "begin", "put", "del", "commit", "abort", "get", "find", "list", "range", "dump", "checkpoint",
-  "unassigned", "block", "next", "", "PUT", "list\r",
+  "unassigned", "block", "next", "assign", "", "PUT", "list\r",
 ]
 
 // Words on both sides of each limit on an ID, a number and a title, and one that isn't UTF-8.
@@ -143,7 +143,7 @@ fn counted(lines: [Text]) -> Text { (lines + ["end {lines.size}"]).join("\n") }
 fn Row.line(self) -> Text { "entry {@id} {@number} {@title}" }
 
 table argument_count(command: Str) -> Int? {
-  "put"                        => 3
+  "put" or "assign"            => 3
   "range" or "block" or "next" => 2
   "del" or "get" or "find"     => 1
   "begin" or "commit" or "abort" or "list" or "dump" or "checkpoint" or "unassigned" => 0
@@ -224,6 +224,22 @@ fn Ends.earliest_free(self, rows: [Row]) -> Text? {
   number
 }
 
+fn with_number(rows: [Row], ids: [Int], number: Str) -> List<Row> {
+  rows.map(row => if ids.has(row.id) { Row { ..row, number } } else { row })
+}
+
+fn assigned(rows: [Row], ends: Ends, ids: [Int]) -> List<Row> {
+  if ids.any(id => ids.count(other => other == id) > 1) { fail Wrong { word: "repeated" } }
+  if ids.any(id => rows.all(row => row.id != id)) { fail Wrong { word: "absent" } }
+
+  var now = with_number(rows, ids, "-")
+  for id in ids {
+    now = with_number(now, [id], ends.earliest_free(now) else fail Wrong { word: "no-room" })
+  }
+
+  now
+}
+
 // Returns all that's printed for a line.
 fn Model.answer(edit self, line: [u8]) -> Text {
   if line.is_empty() { return "" }
@@ -236,8 +252,8 @@ fn Model.perform(edit self, line: [u8]) -> Text {
   command = words[0]
   count = argument_count(command) else fail Wrong { word: "unknown" }
   if words.size - 1 < count { fail Wrong { word: "missing" } }
-  if words.size - 1 > count and command != "put" { fail Wrong { word: "extra" } }
-  if command is "put" | "del" | "commit" | "abort" and @working is none {
+  if words.size - 1 > count and command is not "put" | "assign" { fail Wrong { word: "extra" } }
+  if command is "put" | "del" | "assign" | "commit" | "abort" and @working is none {
     fail Wrong { word: "no-transaction" }
   }
 
@@ -290,10 +306,22 @@ fn Model.perform(edit self, line: [u8]) -> Text {
       number = as_block(words[1], words[2]).earliest_free(rows) else return "none"
       return "number {number}"
     }
+    "assign" => {
+      ends = as_block(words[1], words[2])
+      return @report_moves(rows, assigned(rows, ends, words[3..].map(word => as_id(word))))
+    }
     else => panic("it has no count of arguments")
   }
 
   "ok"
+}
+
+// Makes `now` the working table, and says how it differs.
+fn Model.report_moves(edit self, was: [Row], now: [Row]) -> Text {
+  @working = now
+  moved = List.filled_by(was.size, at => (was[at], now[at])).filter(pair => pair.0 != pair.1)
+  in_order = moved.sorted_by(pair => counting_key(pair.1.number))
+  counted(in_order.map(((from, to)) => "moved {from.id} {from.number} {to.number}"))
 }
 
 fn Model.commit(edit self, rows: [Row]) -> Text {
@@ -401,6 +429,7 @@ fn wide_line(edit rng: random.Rng, count: Int) -> Text {
     "range {number} N{rng.below(count)}",
     "block N{rng.below(count)} {number}",
     "next N{rng.below(count)} {number}",
+    "assign N{rng.below(count)} {number} {id} {1 + rng.below(count) * 97}",
   ]
 
   pick(edit rng, lines)
@@ -438,6 +467,7 @@ fn block_line(edit rng: random.Rng, prefix: Str, around: Int) -> Text {
   numbers = List.filled_by(3, _ => near_number(edit rng, prefix, around))
   ends = numbers[1..].sorted_by(number => counting_key(number)).join(" ")
   id = 7 + rng.below(6)
+  ids = List.filled_by(1 + rng.below(3), _ => "{7 + rng.below(6)}").join(" ")
   lines: List<Text> = [
     "begin",
     "begin",
@@ -449,6 +479,8 @@ fn block_line(edit rng: random.Rng, prefix: Str, around: Int) -> Text {
     "commit",
     "block {ends}",
     "next {ends}",
+    "assign {ends} {id}",
+    "assign {ends} {ids}",
   ]
 
   pick(edit rng, lines)
@@ -488,7 +520,7 @@ fn odd_word_lists(most: Int) -> List<List<OddWord>> {
 test "each first word with any odd arguments agrees with the model" with scenarios {
   set_time_limit(120s)
   first: FirstWord = each(0..first_words.size)
-  lists = odd_word_lists(if first_words[first] == "put" { 3 } else { 2 })
+  lists = odd_word_lists(if first_words[first] is "put" | "assign" { 3 } else { 2 })
   outside = lists.flat_map(others => [Step.words(first, others), :abort])
   inside = lists.flat_map(others => [Step.begin, :words(first, others)])
   expect_agreement([outside, inside + [:dump, :commit]])

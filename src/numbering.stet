@@ -1,6 +1,9 @@
 // The registry's operations on a block of numbers. They only see and change the working records.
 part of registry
 
+// An entry whose number has changed. `from` is none if it had no number.
+pub data Move { id: Id, from: Number?, to: Number }
+
 // As `list`, for the block's numbers, in counting order and then by ID.
 pub fn Registry.block(self, block: Block) -> List<Pair> {
   (low, high) = block.bounds()
@@ -14,10 +17,49 @@ pub fn Registry.block(self, block: Block) -> List<Pair> {
 
 // The block's earliest free number. It isn't reserved.
 pub fn Registry.next(self, block: Block) -> Number? {
-  for place in 0..block.size {
-    number = block.number_at(place)
-    if @find(number).is_empty() { return number }
+  @free_numbers(block, 1, leaving: Set()).first()
+}
+
+// R15: The entries give up their numbers, and then each in turn takes the block's earliest free
+// one. Returns the moves in counting order.
+pub fn Registry.assign(edit self, block: Block, ids: [Id]) -> List<Move> {
+  if not @is_in_transaction { fail Refusal.no_transaction }
+
+  var listed = Set<Id>()
+  for id in ids {
+    if listed.has(id) { fail Refusal.repeated }
+    _ = listed.add(id)
   }
 
-  none
+  if ids.any(id => @get(id) is none) { fail Refusal.absent }
+  numbers = @free_numbers(block, ids.size, leaving: listed)
+  if numbers.size < ids.size { fail Refusal.no_room }
+  @renumber(ids, numbers)
+}
+
+// The block's `count` earliest numbers that nobody but `leaving` holds, or all of them if there are
+// fewer. Each number that it looks at is either held or returned, so the rest cost no time.
+fn Registry.free_numbers(self, block: Block, count: Size, leaving: Set<Id>) -> List<Number> {
+  var free = List<Number>()
+  for place in 0..block.size {
+    if free.size == count { break }
+    number = block.number_at(place)
+    if @find(number).all(holder => leaving.has(holder)) { free.push(number) }
+  }
+
+  free
+}
+
+// Gives each entry the number at the same position, and returns the moves in that order.
+fn Registry.renumber(edit self, ids: [Id], numbers: [Number]) -> List<Move> {
+  var moves = List<Move>()
+  for at, id in ids {
+    record = @get(id) else panic("only working entries are renumbered")
+    if record.number != numbers[at] {
+      moves.push(Move { id, from: record.number, to: numbers[at] })
+      @working.apply(Change { id, record: Record { ..record, number: numbers[at] } })
+    }
+  }
+
+  moves
 }

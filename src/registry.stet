@@ -11,7 +11,14 @@ import ./index { Conflict, Pair, has_number, is_ascending }
 import ./transaction { NumberRange, Transaction }
 
 // Why an operation was refused. Only `duplicate` changes anything: it ends the transaction (R8).
-pub type Refusal = no_transaction | in_transaction | absent | duplicate(Conflict) | full
+pub type Refusal =
+  | no_transaction
+  | in_transaction
+  | absent
+  | duplicate(Conflict)
+  | full
+  | repeated
+  | no_room
 
 pub unique type Registry {
   folder: Folder,

@@ -85,3 +85,18 @@ test "a registry that's left open doesn't undo a commit that another has made si
   first.checkpoint() catch IoFailure(_) {}
   expect Registry.open("d").find("CHE-1") == [3]
 }
+
+fn biology(last: Number) -> Block { Block.between("BIO-1", last) else panic("it's a good block") }
+
+test "an assign that's refused, or has no IDs, changes nothing" {
+  var registry = with_moss_and_fern()
+  expect registry.assign(biology("BIO-9"), [1]) fails Refusal.no_transaction
+
+  registry.begin()
+  pairs = registry.list()
+  expect registry.assign(biology("BIO-9"), [2, 3, 2]) fails Refusal.repeated
+  expect registry.assign(biology("BIO-9"), [2, 1, 3]) fails Refusal.absent
+  expect registry.assign(biology("BIO-1"), [2, 1]) fails Refusal.no_room
+  expect registry.assign(biology("BIO-1"), []) == []
+  expect registry.is_in_transaction and registry.list() == pairs
+}
