@@ -22,6 +22,7 @@ table Command | argument_count: Int | needs_transaction: Bool {
   block       | 2                   | false
   next        | 2                   | false
   assign      | 3                   | true
+  pack        | 2                   | true
 }
 
 // What can be wrong with a line itself.
@@ -114,6 +115,7 @@ fn perform(
       moves = library.assign(read_block(arguments[0], arguments[1]), read_ids(arguments[2]))
       return print_moves(moves, print)
     }
+    :pack => return print_moves(library.pack(read_block(arguments[0], arguments[1])), print)
   }
 
   print("ok\n")

@@ -29,7 +29,7 @@ table SomeTitle | text: Str {
 // First words, of which the last three are no command.
 const first_words: List<Text> = [
   "begin", "put", "del", "commit", "abort", "get", "find", "list", "range", "dump", "checkpoint",
-  "unassigned", "block", "next", "assign", "", "PUT", "list\r",
+  "unassigned", "block", "next", "assign", "pack", "", "PUT", "list\r",
 ]
 
 // Words on both sides of each limit on an ID, a number and a title, and one that isn't UTF-8.
@@ -143,11 +143,11 @@ fn counted(lines: [Text]) -> Text { (lines + ["end {lines.size}"]).join("\n") }
 fn Row.line(self) -> Text { "entry {@id} {@number} {@title}" }
 
 table argument_count(command: Str) -> Int? {
-  "put" or "assign"            => 3
-  "range" or "block" or "next" => 2
-  "del" or "get" or "find"     => 1
+  "put" or "assign"                      => 3
+  "range" or "block" or "next" or "pack" => 2
+  "del" or "get" or "find"               => 1
   "begin" or "commit" or "abort" or "list" or "dump" or "checkpoint" or "unassigned" => 0
-  else                         => none
+  else                                   => none
 }
 
 data Wrong { word: Text }
@@ -240,6 +240,17 @@ fn assigned(rows: [Row], ends: Ends, ids: [Int]) -> List<Row> {
   now
 }
 
+fn packed(rows: [Row], ends: Ends) -> List<Row> {
+  var now = copy rows, number = copy ends.first
+  for (_, id) in ends.pairs(rows) {
+    if not ends.has(number) { fail Wrong { word: "no-room" } }
+    now = with_number(now, [id], number)
+    number = plus_one(number)
+  }
+
+  now
+}
+
 // Returns all that's printed for a line.
 fn Model.answer(edit self, line: [u8]) -> Text {
   if line.is_empty() { return "" }
@@ -253,7 +264,7 @@ fn Model.perform(edit self, line: [u8]) -> Text {
   count = argument_count(command) else fail Wrong { word: "unknown" }
   if words.size - 1 < count { fail Wrong { word: "missing" } }
   if words.size - 1 > count and command is not "put" | "assign" { fail Wrong { word: "extra" } }
-  if command is "put" | "del" | "assign" | "commit" | "abort" and @working is none {
+  if command is "put" | "del" | "assign" | "pack" | "commit" | "abort" and @working is none {
     fail Wrong { word: "no-transaction" }
   }
 
@@ -310,6 +321,7 @@ fn Model.perform(edit self, line: [u8]) -> Text {
       ends = as_block(words[1], words[2])
       return @report_moves(rows, assigned(rows, ends, words[3..].map(word => as_id(word))))
     }
+    "pack" => return @report_moves(rows, packed(rows, as_block(words[1], words[2])))
     else => panic("it has no count of arguments")
   }
 
@@ -430,6 +442,7 @@ fn wide_line(edit rng: random.Rng, count: Int) -> Text {
     "block N{rng.below(count)} {number}",
     "next N{rng.below(count)} {number}",
     "assign N{rng.below(count)} {number} {id} {1 + rng.below(count) * 97}",
+    "pack N{rng.below(count)} {number}",
   ]
 
   pick(edit rng, lines)
@@ -481,6 +494,7 @@ fn block_line(edit rng: random.Rng, prefix: Str, around: Int) -> Text {
     "next {ends}",
     "assign {ends} {id}",
     "assign {ends} {ids}",
+    "pack {ends}",
   ]
 
   pick(edit rng, lines)

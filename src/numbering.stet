@@ -37,6 +37,16 @@ pub fn Registry.assign(edit self, block: Block, ids: [Id]) -> List<Move> {
   @renumber(ids, numbers)
 }
 
+// R16: The entries that `block` shows take the block's numbers from its first on, in that order.
+// Returns the moves in counting order.
+pub fn Registry.pack(edit self, block: Block) -> List<Move> {
+  if not @is_in_transaction { fail Refusal.no_transaction }
+
+  ids = @block(block).map(((_, id)) => id)
+  if ids.size > block.size { fail Refusal.no_room }
+  @renumber(ids, List.filled_by(ids.size, place => block.number_at(place)))
+}
+
 // The block's `count` earliest numbers that nobody but `leaving` holds, or all of them if there are
 // fewer. Each number that it looks at is either held or returned, so the rest cost no time.
 fn Registry.free_numbers(self, block: Block, count: Size, leaving: Set<Id>) -> List<Number> {

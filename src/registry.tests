@@ -100,3 +100,16 @@ test "an assign that's refused, or has no IDs, changes nothing" {
   expect registry.assign(biology("BIO-1"), []) == []
   expect registry.is_in_transaction and registry.list() == pairs
 }
+
+test "a pack that's refused changes nothing, and one with room pushes later entries up" {
+  var registry = with_moss_and_fern()
+  expect registry.pack(biology("BIO-9")) fails Refusal.no_transaction
+
+  registry.begin()
+  registry.put(3, Record { number: "BIO-1", title: "Salt" })
+  pairs = registry.list()
+  expect registry.pack(biology("BIO-2")) fails Refusal.no_room
+  expect registry.is_in_transaction and registry.list() == pairs
+  expect registry.pack(biology("BIO-3"))
+    == [Move { id: 3, from: "BIO-1", to: "BIO-2" }, Move { id: 2, from: "BIO-2", to: "BIO-3" }]
+}
