@@ -204,3 +204,153 @@ test "assign doesn't free a number that's shared with an entry that isn't listed
     ("commit", "error duplicate A3 3 4"),
   ]))
 }
+
+test "the given example of assigning, and packing after a withdrawal" {
+  with_files([], () => {
+    expect_answers([
+      ("begin\nput 1 - Moss\nput 2 - Salt  crystals\nput 3 - Fern", "ok\nok\nok\nok"),
+      ("put 4 BIO-9 Yeast\nput 5 - Algae\ncommit", "ok\nok\nok 1"),
+      (
+        "unassigned",
+        "entry 1 - Moss\nentry 2 - Salt  crystals\nentry 3 - Fern\nentry 5 - Algae\nend 4",
+      ),
+      ("next bio-8 bio-99", "number BIO-8"),
+      ("next BIO-8 BIO-99", "number BIO-8"),
+      ("begin", "ok"),
+      ("assign bio-8 BIO-99 5 3 1", "moved 5 - BIO-8\nmoved 3 - BIO-10\nmoved 1 - BIO-11\nend 3"),
+      ("next BIO-8 BIO-99", "number BIO-12"),
+      ("unassigned", "entry 2 - Salt  crystals\nend 1"),
+      ("commit", "ok 2"),
+      ("block BIO-8 BIO-99", "BIO-8 5\nBIO-9 4\nBIO-10 3\nBIO-11 1\nend 4"),
+      ("list", "BIO-10 3\nBIO-11 1\nBIO-8 5\nBIO-9 4\nend 4"),
+      ("next BIO-8 BIO-11", "none"),
+    ])
+
+    expect_answers([
+      ("begin\ndel 4", "ok\nok"),
+      ("next BIO-8 BIO-99", "number BIO-9"),
+      ("pack BIO-8 BIO-99", "moved 3 BIO-10 BIO-9\nmoved 1 BIO-11 BIO-10\nend 2"),
+      ("abort", "ok"),
+      ("next BIO-8 BIO-99", "number BIO-12"),
+      ("begin", "ok"),
+      ("assign CHE-01 CHE-50 2 5", "moved 2 - CHE-01\nmoved 5 BIO-8 CHE-02\nend 2"),
+      (
+        "pack BIO-8 BIO-99",
+        "moved 4 BIO-9 BIO-8\nmoved 3 BIO-10 BIO-9\nmoved 1 BIO-11 BIO-10\nend 3",
+      ),
+      ("commit", "ok 3"),
+      ("begin", "ok"),
+      ("pack BIO-8 BIO-99", "end 0"),
+      ("pack PHY-1 PHY-9", "end 0"),
+      ("assign CHE-01 CHE-02 2 5", "end 0"),
+      ("commit", "ok 3"),
+      ("unassigned", "end 0"),
+      (
+        "dump",
+        "entry 1 BIO-10 Moss\nentry 2 CHE-01 Salt  crystals\nentry 3 BIO-9 Fern\n"
+          + "entry 4 BIO-8 Yeast\nentry 5 CHE-02 Algae\nend 5",
+      ),
+    ])
+  })
+}
+
+test "the given example of numbers that only look like a block's" {
+  with_files([], () => expect_answers([
+    ("begin\nput 1 BIO-8 a\nput 2 BIO-009 b\nput 3 BIO-09A c", "ok\nok\nok\nok"),
+    ("put 4 BIO-100 d\nput 5 BIO-11 e\nput 6 BIO-101 f\nput 7 BIO-07 g", "ok\nok\nok\nok"),
+    ("put 8 BIO-1-10 h", "ok"),
+    ("block BIO-08 BIO-100", "BIO-11 5\nBIO-100 4\nend 2"),
+    ("block BIO-001 BIO-999", "BIO-009 2\nBIO-100 4\nBIO-101 6\nend 3"),
+    ("block BIO-1-1 BIO-1-10", "BIO-1-10 8\nend 1"),
+    ("pack BIO-08 BIO-100", "moved 5 BIO-11 BIO-08\nmoved 4 BIO-100 BIO-09\nend 2"),
+    ("commit", "ok 1"),
+    (
+      "list",
+      "BIO-009 2\nBIO-07 7\nBIO-08 5\nBIO-09 4\n"
+        + "BIO-09A 3\nBIO-1-10 8\nBIO-101 6\nBIO-8 1\nend 8",
+    ),
+  ]))
+}
+
+test "the given example of shared numbers and full blocks" {
+  with_files([], () => {
+    expect_answers([
+      ("begin\nput 7 101 Moss\nput 8 102 Fern\nput 9 103 Yeast", "ok\nok\nok\nok"),
+      ("put 10 102 Late\nput 20 201 Salt\nput 21 201 Rust", "ok\nok\nok"),
+      ("block 101 199", "101 7\n102 8\n102 10\n103 9\nend 4"),
+      ("pack 101 103", "error no-room"),
+      ("find 102", "ids 8 10"),
+      ("pack 101 199", "moved 10 102 103\nmoved 9 103 104\nend 2"),
+      ("find 201", "ids 20 21"),
+      ("assign 201 201 20", "error no-room"),
+      ("assign 201 299 20", "moved 20 201 202\nend 1"),
+      ("commit", "ok 1"),
+      ("list", "101 7\n102 8\n103 10\n104 9\n201 21\n202 20\nend 6"),
+    ])
+
+    expect_answers([
+      ("begin", "ok"),
+      ("assign 101 104 9 8 7", "moved 9 104 101\nmoved 7 101 104\nend 2"),
+      ("assign 101 104 7 20", "error no-room"),
+      ("get 7", "entry 7 104 Moss"),
+      ("get 20", "entry 20 202 Salt"),
+      ("commit", "ok 2"),
+      ("begin", "ok"),
+      ("assign 101 199 21", "moved 21 201 105\nend 1"),
+      ("put 22 105 Clash", "ok"),
+      ("commit", "error duplicate 105 21 22"),
+      ("block 1 999", "101 9\n102 8\n103 10\n104 7\n201 21\n202 20\nend 6"),
+    ])
+  })
+}
+
+test "the given example of the order of a block's errors" {
+  with_files([], () => expect_answers([
+    ("unassigned x", "error extra"),
+    ("next A1", "error missing"),
+    ("block A1 A2 A3", "error extra"),
+    ("assign A1 A9", "error missing"),
+    ("pack A1 A9 1", "error extra"),
+    ("assign - A 0", "error no-transaction"),
+    ("pack A1 A9", "error no-transaction"),
+    ("next - A9", "error bad-number"),
+    ("next A A_", "error bad-number"),
+    ("next A A", "error bad-block"),
+    ("next A2 A1", "error bad-block"),
+    ("block A1 B9", "error bad-block"),
+    ("next A1 A09", "error bad-block"),
+    ("next A01 A9", "error bad-block"),
+    ("next A01 A010", "error bad-block"),
+    ("begin\nput 1 - a\nput 2 - b", "ok\nok\nok"),
+    ("assign A9 A1 0", "error bad-block"),
+    ("assign A1 A9 1 1 02", "error bad-id"),
+    ("assign A1 A9 1 ", "error bad-id"),
+    ("assign A1 A9 3 1 1", "error repeated"),
+    ("assign A1 A1 1 2 3", "error absent"),
+    ("assign A1 A1 1 2", "error no-room"),
+    ("unassigned", "entry 1 - a\nentry 2 - b\nend 2"),
+    ("commit", "ok 1"),
+  ]))
+}
+
+test "the given example of a block of sixteen digits" {
+  with_files([], () => expect_answers([
+    ("next 0 9999999999999999", "number 0"),
+    ("begin\nput 1 9999999999999999 Last\nput 2 - Moss", "ok\nok\nok"),
+    ("put 999999999 - Fern", "ok"),
+    ("assign 9999999999999998 9999999999999999 2 999999999", "error no-room"),
+    (
+      "assign 9999999999999997 9999999999999999 999999999 2",
+      "moved 999999999 - 9999999999999997\nmoved 2 - 9999999999999998\nend 2",
+    ),
+    ("next 9999999999999997 9999999999999999", "none"),
+    (
+      "pack 0 9999999999999999",
+      "moved 999999999 9999999999999997 0\nmoved 2 9999999999999998 1\n"
+        + "moved 1 9999999999999999 2\nend 3",
+    ),
+    ("next 0000000000000000 9999999999999999", "number 0000000000000000"),
+    ("commit", "ok 1"),
+    ("block 0 9999999999999999", "0 999999999\n1 2\n2 1\nend 3"),
+  ]))
+}
