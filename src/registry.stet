@@ -262,12 +262,30 @@ pub fn Registry.dump<E>(self, visit: fn(Id, Record) fails E) -> Size {
 
 // As `dump`, for the entries that have no number.
 pub fn Registry.unassigned<E>(self, visit: fn(Id, Record) fails E) -> Size {
+  claim before call_visit(id, record, _) {
+    @get(id) == record
+      and record.number is none
+      and every call_visit(earlier, _, _) returned _ { earlier < id }
+  }
+
+  claim if succeeds {
+    every id: Id {
+      @get(id) is none or @get(id)?.number is not none or call_visit(id) returned _
+    }
+  }
+
+  claim if succeeds { result == call_visit.calls.size }
+
   var ids = @working.ids(@state)
   ids.retain(id => @get(id)?.number is none)
   @visit_each(ids, visit)
 }
 
 fn Registry.visit_each<E>(self, ids: [Id], visit: fn(Id, Record) fails E) -> Size {
+  proved require every j in 0..ids.size {
+    every i in 0..j { ids[i] < ids[j] }
+  }
+
   for at, id in ids {
     invariant every call_visit(earlier, _, _) returned _ { at == ids.size or earlier < ids[at] }
     invariant every done in ids[..at] { call_visit(done) returned _ }
