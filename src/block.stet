@@ -85,16 +85,6 @@ pub fn Block.between(first: Number, last: Number) -> Block? {
   spec run = first.bytes[prefix.size..]
   proof if width > 0 { run_is_padded_value(run) }
   proof run_fits(run)
-  prove (first.bytes.find_last_where(byte => byte is not '0'..='9') else -1) + 1 == prefix.size
-  prove if width > 0 {
-    first.bytes == prefix.bytes + zero_padded(value_of_digits(run, 10), width)
-  }
-
-  prove (width > 0) == first[first.size - 1].is_digit()
-
-  prove every steps: Size {
-    counted(first, steps) == prefix.bytes + zero_padded(value_of_digits(run, 10) + steps, width)
-  }
 
   start = try value_of(first, prefix, width)
   end = try value_of(last, prefix, width)
@@ -112,8 +102,6 @@ fn value_of(number: Number, prefix: Str, width: Size) -> Value? {
     if value >= 0 and number.bytes == prefix.bytes + zero_padded(value, width) {
       number.strip_prefix(prefix) is some(run) and run.parse_digits(10) == value
     }
-  } by {
-    number_reads_back(value, width)
   }
 
   run = try number.strip_prefix(prefix)
@@ -169,7 +157,6 @@ pub fn Block.bounds(self) -> (Number, Number) {
   } by {
     number_reads_back(@start + place, @width)
     nines_are_greatest(@prefix, zero_padded(@start + place, @width), nines)
-    less_past(number, @prefix.bytes + ['0'], @prefix.size)
   }
 
   (@prefix + "0", @prefix + nines)

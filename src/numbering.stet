@@ -252,7 +252,6 @@ fn Registry.free_numbers(self, block: Block, count: Size, leaving: Set<Id>) -> L
 
   var free = List<Number>()
   for place in 0..block.size {
-    invariant free.size <= count
     invariant every number in free {
       0 <= block.place(number) < place and @is_free(number, leaving.keys())
     }

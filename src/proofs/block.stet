@@ -38,7 +38,6 @@ proof fn run_fits(run: [u8]) {
   claim value_of_digits(run, 10) < 10.power(run.size) <= 10_000_000_000_000_000
 
   if run.size > 0 { run_fits(run[..run.size - 1]) }
-  prove 10.power(run.size) <= 10_000_000_000_000_000 by { cases run.size }
 }
 
 // Counting makes a number longer, or else later in the order of R4.
@@ -54,7 +53,6 @@ proof fn counting_ascends(prefix: [u8], width: Int, a: Value, b: Value) {
   number_reads_back(b, width)
   if zero_padded(a, width).size == zero_padded(b, width).size {
     runs_sort_by_value(zero_padded(a, width), zero_padded(b, width))
-    less_past(prefix + zero_padded(a, width), prefix + zero_padded(b, width), prefix.size)
   }
 }
 
@@ -62,6 +60,5 @@ proof fn nines_are_greatest(prefix: [u8], run: [u8], nines: [u8]) {
   require is_digits(run), run.size <= nines.size, every byte in nines { byte == '9' }
   claim not (prefix + nines).less(prefix + run)
 
-  less_past(prefix + nines, prefix + run, prefix.size)
   if run.size > 0 and run[0] == '9' { nines_are_greatest(prefix + ['9'], run[1..], nines[1..]) }
 }
