@@ -1,8 +1,9 @@
 # Project entry unique index
 
 Keeps a science fair's entries in a folder, with a unique index on their project numbers. Uniqueness
-is only checked at commit, so numbers can be swapped within a transaction. SPEC.md has the
-operations and the file formats, and NOTES.md what was decided where it's silent.
+is only checked at commit, so numbers can be swapped within a transaction. It can also give numbers
+out from a block, such as BIO-1 to BIO-99. SPEC.md has the operations and the file formats, and
+NOTES.md what was decided where it's silent.
 
 ## Running it
 `stet build` writes the driver to tmp/main. It takes a folder, and reads operations from standard
@@ -16,6 +17,18 @@ input:
     BIO-1 1
     BIO-2 2
     end 2
+
+`unassigned` lists the entries that need a number, `block` shows a block in counting order, and `next`
+gives its earliest free number. `assign` gives numbers out, and `pack` closes the gaps:
+
+    $ printf 'begin\nput 3 - Salt\nassign BIO-1 BIO-99 3\ndel 2\npack BIO-1 BIO-99\n' | tmp/main tmp/fair
+    ok
+    ok
+    moved 3 - BIO-3
+    end 1
+    ok
+    moved 3 BIO-3 BIO-2
+    end 1
 
 An application calls the library, src/registry.stet. It isn't a package that `stet add` can take, so
 the application has to be built with these modules in its src/. This swaps those two numbers:
@@ -34,6 +47,11 @@ the application has to be built with these modules in its src/. This swaps those
 An operation that's refused fails with a `Refusal`. src/entry.stet has `parse_id`, `parse_number` and
 `parse_title` for what a person types. A commit takes time for its own changes, and not for the
 entries that it leaves alone.
+
+The operations on a block take a `Block`, which `Block.between(first, last)` in src/block.stet makes.
+It gives none for a bad block. A block's unused numbers cost no time, but `next` and `assign` step
+over the held ones from FIRST on, which takes about 40 ms for 100,000. So list many entries in one
+`assign`, and not in one each.
 
 Use one `Registry` for a folder at a time. Once another has written there, an older one reads the
 old records and fails to write, so open the folder again. There's no lock, so the caller has to keep
@@ -69,6 +87,20 @@ The library's operations (src/registry.stet, src/transaction.stet):
 - Each other refusal comes exactly when the spec says. It changes no record, and leaves any
   transaction open.
 
+Blocks (src/block.stet, src/numbering.stet):
+- R14: Two numbers make a block exactly when the first ends in a digit and counting from it reaches
+  the second. The block has just the numbers that counting gives, in that order.
+- `block` gives exactly the block's pairs that `get` shows, each once, in counting order and then by
+  ID. `unassigned` gives each entry that has no number once, by ascending ID, and counts them.
+- `next` gives the block's earliest free number, and none only if there's none.
+- `assign` and `pack` leave each entry concerned with a number in the block that no other entry holds.
+  They change no title and no other entry, and after a refusal nothing has changed. They report just
+  the entries whose number differs, with the old and the new, in counting order.
+- `assign` gives its numbers in the order listed, and leaves no free number before any of them. It's
+  only `no-room` if the block has fewer numbers that no unlisted entry holds than there are IDs.
+- `pack` gives the block's numbers from FIRST on, in the order that `block` showed, so it leaves no
+  gap. It's `no-room` exactly when `block` showed more entries than the block has numbers.
+
 Replaying the log (`LogReader` in src/formats.stet). This starts from each line as it's parsed:
 - R11: A line is accepted exactly when it parses, its SEQ is in sequence, and either the base has it
   or it can be applied. That takes at least one change, deleting only existing entries, and leaving
@@ -93,8 +125,8 @@ ones that this program passes, and see the calls made through `call_save` and `c
 ## What's only tested
 - P7, P5: The driver's answers, and the bytes of `log` and `base`, against a model of two tables,
   across restarts and checkpoints (src/model.tests). Its runs have malformed lines, hundreds of
-  entries, and the last SEQs. No proof covers parsing a command, the order of its errors, printing
-  an answer, the exit codes, or the text of a log line or a base.
+  entries, crowded blocks that overlap, and the last SEQs. No proof covers parsing a command, the
+  order of its errors, printing an answer, the exit codes, or the text of a log line or a base.
 - Splitting a file into lines, finding where the log's last whole line ends, reading a base's
   records, and recognizing a wrong form or CRC. Each file is tried with damage at every byte of its
   lines (src/folder.tests, src/formats.tests).
@@ -104,6 +136,8 @@ ones that this program passes, and see the calls made through `call_save` and `c
   each single disk error or kill. test/kill.sh kills the real program.
 - Two registries that take turns on a folder lose no answered commit (src/turns.tests).
 - 300,000 of the longest entries in one transaction (test/large.sh).
+- The time that a block takes: 100,000 entries are assigned in one line, and packed, in a block of
+  sixteen digits (test/blocks.sh).
 
 ## What's checked as it runs
 The limits on IDs, numbers and titles are in their types, and are checked as each value is made. The
