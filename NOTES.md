@@ -1,7 +1,13 @@
 # Notes
 
 ## Open questions about the spec
-None.
+- What should `assign FIRST LAST unassigned` do when its run meets a number that's held? Its ticket
+  gives each entry "the number after the one before", so that the cards come out as one run. But with
+  BIO-1 and BIO-3 held, two waiting entries would get BIO-2 and BIO-3. That breaks rule 7, and the
+  commit would then drop the whole transaction. Starting the run at BIO-4, or answering `no-room`,
+  would break rule 8. So it steps over held numbers, and they get BIO-2 and BIO-4 (R18). If one
+  unbroken run matters more, rule 8 has to change. Until then, a registrar can get one by giving a
+  FIRST that's past the block's last held number, or by running `pack` first.
 
 ## Rules that must always hold
 1. No two committed entries ever hold the same number.
@@ -17,6 +23,8 @@ None.
    really don't fit.
 9. `pack` leaves no gap before the block's last held number, and keeps the entries in the order that
    `block` showed.
+10. Once `assign FIRST LAST unassigned` has succeeded, no working entry is without a number. An entry
+    that already had a number keeps it, and no title changes. Rules 7 and 8 hold for it too.
 
 ## Other rules
 - In the library, `assign` with no IDs moves nothing, and succeeds in a transaction.
