@@ -184,6 +184,12 @@ pub fn Registry.assign(edit self, block: Block, ids: [Id]) -> List<Move> {
   @renumber(ids, numbers)
 }
 
+// R18: As `assign`, for the entries that `unassigned` shows. Their numbers are one run, unless it
+// has to step over a number that's held.
+pub fn Registry.assign_unassigned(edit self, block: Block) -> List<Move> {
+  @assign(block, @unassigned_ids())
+}
+
 // R16: The entries that `block` shows take the block's numbers from its first on, in that order.
 // Returns the moves in counting order.
 pub fn Registry.pack(edit self, block: Block) -> List<Move> {

@@ -276,9 +276,14 @@ pub fn Registry.unassigned<E>(self, visit: fn(Id, Record) fails E) -> Size {
 
   claim if succeeds { result == call_visit.calls.size }
 
+  @visit_each(@unassigned_ids(), visit)
+}
+
+// The IDs of the entries that have no number, ascending.
+fn Registry.unassigned_ids(self) -> List<Id> {
   var ids = @working.ids(@state)
   ids.retain(id => @get(id)?.number is none)
-  @visit_each(ids, visit)
+  ids
 }
 
 fn Registry.visit_each<E>(self, ids: [Id], visit: fn(Id, Record) fails E) -> Size {

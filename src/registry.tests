@@ -113,3 +113,31 @@ test "a pack that's refused changes nothing, and one with room pushes later entr
   expect registry.pack(biology("BIO-3"))
     == [Move { id: 3, from: "BIO-1", to: "BIO-2" }, Move { id: 2, from: "BIO-2", to: "BIO-3" }]
 }
+
+test "the waiting entries are numbered all together, or not at all" {
+  var registry = with_moss_and_fern()
+  expect registry.assign_unassigned(biology("BIO-9")) fails Refusal.no_transaction
+
+  registry.begin()
+  expect registry.assign_unassigned(biology("BIO-2")) == []
+
+  registry.put(10, Record { number: none, title: "Salt" })
+  registry.put(9, Record { number: none, title: "Rust" })
+  pairs = registry.list()
+  expect registry.assign_unassigned(biology("BIO-3")) fails Refusal.no_room
+  expect registry.is_in_transaction and registry.list() == pairs
+  expect registry.assign_unassigned(biology("BIO-4"))
+    == [Move { id: 9, from: none, to: "BIO-3" }, Move { id: 10, from: none, to: "BIO-4" }]
+}
+
+test "the waiting entries step over a number that's held, so the commit isn't refused" {
+  var registry = with_moss_and_fern()
+  registry.begin()
+  registry.put(1, Record { number: none, title: "Moss" })
+  registry.put(3, Record { number: none, title: "Salt" })
+  expect registry.assign_unassigned(biology("BIO-2")) fails Refusal.no_room
+  expect registry.assign_unassigned(biology("BIO-3"))
+    == [Move { id: 1, from: none, to: "BIO-1" }, Move { id: 3, from: none, to: "BIO-3" }]
+
+  expect registry.commit() == 2 and registry.find("BIO-2") == [2]
+}
