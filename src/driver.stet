@@ -112,7 +112,13 @@ fn perform(
       return print(if free is some(number) { "number {number}\n" } else { "none\n" })
     }
     :assign => {
-      moves = library.assign(read_block(arguments[0], arguments[1]), read_ids(arguments[2]))
+      numbers = read_block(arguments[0], arguments[1])
+      moves = if arguments[2] == "unassigned" {
+        library.assign_unassigned(numbers)
+      } else {
+        library.assign(numbers, read_ids(arguments[2]))
+      }
+
       return print_moves(moves, print)
     }
     :pack => return print_moves(library.pack(read_block(arguments[0], arguments[1])), print)

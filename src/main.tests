@@ -354,3 +354,78 @@ test "the given example of a block of sixteen digits" {
     ("block 0 9999999999999999", "0 999999999\n1 2\n2 1\nend 3"),
   ]))
 }
+
+test "the given examples of numbering all the waiting entries" {
+  with_files([], () => {
+    expect_answers([
+      ("begin\nput 30 - Moss\nput 4 - Salt  crystals\nput 12 - Fern", "ok\nok\nok\nok"),
+      ("put 7 BIO-8 Yeast\nput 8 CHE-1 Rust\ncommit", "ok\nok\nok 1"),
+      ("begin\nnext BIO-8 BIO-99", "ok\nnumber BIO-9"),
+      (
+        "assign bio-8 bio-99 unassigned",
+        "moved 4 - BIO-9\nmoved 12 - BIO-10\nmoved 30 - BIO-11\nend 3",
+      ),
+      ("unassigned\ncommit", "end 0\nok 2"),
+      (
+        "dump",
+        "entry 4 BIO-9 Salt  crystals\nentry 7 BIO-8 Yeast\nentry 8 CHE-1 Rust\n"
+          + "entry 12 BIO-10 Fern\nentry 30 BIO-11 Moss\nend 5",
+      ),
+    ])
+
+    expect_answers([
+      ("block BIO-8 BIO-99", "BIO-8 7\nBIO-9 4\nBIO-10 12\nBIO-11 30\nend 4"),
+      ("begin\nassign BIO-8 BIO-11 unassigned\ncommit", "ok\nend 0\nok 2"),
+      ("begin\nput 2 - Algae\nput 8 - Rust\nput 50 - Kelp\ndel 50", "ok\nok\nok\nok\nok"),
+      ("assign BIO-8 BIO-99 unassigned", "moved 2 - BIO-12\nmoved 8 - BIO-13\nend 2"),
+      ("find CHE-1", "none"),
+      ("abort\nget 8\nget 2", "ok\nentry 8 CHE-1 Rust\nnone"),
+      ("next BIO-8 BIO-99", "number BIO-12"),
+    ])
+  })
+}
+
+test "the given example of a block that runs out before the waiting entries do" {
+  with_files([], () => expect_answers([
+    ("begin\nput 1 P-08 Lens", "ok\nok"),
+    ("put 2 - Prism\nput 3 - Magnet\nput 4 - Pulley", "ok\nok\nok"),
+    ("assign P-08 P-10 unassigned", "error no-room"),
+    ("unassigned", "entry 2 - Prism\nentry 3 - Magnet\nentry 4 - Pulley\nend 3"),
+    ("assign P-08 P-08 unassigned", "error no-room"),
+    ("assign P-08 P-11 unassigned", "moved 2 - P-09\nmoved 3 - P-10\nmoved 4 - P-11\nend 3"),
+    ("next P-08 P-11\ncommit", "none\nok 1"),
+  ]))
+}
+
+test "the given example of errors in numbering the waiting entries" {
+  with_files([], () => expect_answers([
+    ("assign BIO-1 BIO-99 unassigned", "error no-transaction"),
+    ("assign BIO-1 BIO-99", "error missing"),
+    ("begin", "ok"),
+    ("assign BIO_1 BIO-99 unassigned", "error bad-number"),
+    ("assign BIO-9 BIO-1 unassigned", "error bad-block"),
+    ("assign BIO-1 BIO-99 unassigned", "end 0"),
+    ("put 1 - Moss", "ok"),
+    ("assign BIO-1 BIO-99", "error missing"),
+    ("assign BIO-1 BIO-99 UNASSIGNED", "error bad-id"),
+    ("assign BIO-1 BIO-99 unassigned 1", "error bad-id"),
+    ("assign BIO-1 BIO-99 1 unassigned", "error bad-id"),
+    ("assign BIO-1 BIO-99 unassigned unassigned", "error bad-id"),
+    ("assign BIO-1 BIO-99 unassigned ", "error bad-id"),
+    ("get 1", "entry 1 - Moss"),
+    ("assign BIO-1 BIO-99 unassigned", "moved 1 - BIO-1\nend 1"),
+  ]))
+}
+
+test "the given example of numbering the waiting entries while others share a number" {
+  with_files([], () => expect_answers([
+    ("begin\nput 1 CHE-1 Rust\nput 2 CHE-1 Soap", "ok\nok\nok"),
+    ("put 999999999 - Moss\nput 3 - Fern", "ok\nok"),
+    (
+      "assign 0000000000000000 9999999999999999 unassigned",
+      "moved 3 - 0000000000000000\nmoved 999999999 - 0000000000000001\nend 2",
+    ),
+    ("find CHE-1", "ids 1 2"),
+    ("commit\ndump", "error duplicate CHE-1 1 2\nend 0"),
+  ]))
+}
