@@ -32,7 +32,8 @@ const first_words: List<Text> = [
   "unassigned", "block", "next", "assign", "pack", "", "PUT", "list\r",
 ]
 
-// Words on both sides of each limit on an ID, a number and a title, and one that isn't UTF-8.
+// Words on both sides of each limit on an ID, a number and a title, the one that can stand for the
+// IDs, and one that isn't UTF-8.
 const odd_words: List<List<u8>> = utf8_words([
   "",
   "0",
@@ -54,6 +55,7 @@ const odd_words: List<List<u8>> = utf8_words([
   "x\t",
   "\u{7f}",
   "\u{80}",
+  "unassigned",
 ]) + [[0xc3]]
 
 fn utf8_words(words: [Text]) -> List<List<u8>> { words.map(word => copy word.bytes) }
@@ -240,6 +242,20 @@ fn assigned(rows: [Row], ends: Ends, ids: [Int]) -> List<Row> {
   now
 }
 
+// R18: The first takes what `next` gives, and each other the number after the one before, stepping
+// over any that's held.
+fn with_waiting_numbered(rows: [Row], ends: Ends) -> List<Row> {
+  var now = copy rows, next = ends.earliest_free(rows)
+  for row in rows.filter(row => row.number == "-") {
+    number = next else fail Wrong { word: "no-room" }
+    now = with_number(now, [row.id], number)
+    rest = Ends { ..ends, first: plus_one(number) }
+    next = if number == ends.last { none } else { rest.earliest_free(rows) }
+  }
+
+  now
+}
+
 fn packed(rows: [Row], ends: Ends) -> List<Row> {
   var now = copy rows, number = copy ends.first
   for (_, id) in ends.pairs(rows) {
@@ -319,6 +335,10 @@ fn Model.perform(edit self, line: [u8]) -> Text {
     }
     "assign" => {
       ends = as_block(words[1], words[2])
+      if words[3..] is ["unassigned"] {
+        return @report_moves(rows, with_waiting_numbered(rows, ends))
+      }
+
       return @report_moves(rows, assigned(rows, ends, words[3..].map(word => as_id(word))))
     }
     "pack" => return @report_moves(rows, packed(rows, as_block(words[1], words[2])))
@@ -442,6 +462,7 @@ fn wide_line(edit rng: random.Rng, count: Int) -> Text {
     "block N{rng.below(count)} {number}",
     "next N{rng.below(count)} {number}",
     "assign N{rng.below(count)} {number} {id} {1 + rng.below(count) * 97}",
+    "assign N{rng.below(count)} {number} unassigned",
     "pack N{rng.below(count)} {number}",
   ]
 
@@ -488,12 +509,14 @@ fn block_line(edit rng: random.Rng, prefix: Str, around: Int) -> Text {
     "put {id} {numbers[0]} Other {id}",
     "put {id} {numbers[0]} x",
     "put {id} - Late {id}",
+    "put {id} - x",
     pick(edit rng, ["del {id}", "abort", "unassigned", "dump"]),
     "commit",
     "block {ends}",
     "next {ends}",
     "assign {ends} {id}",
     "assign {ends} {ids}",
+    "assign {ends} unassigned",
     "pack {ends}",
   ]
 
