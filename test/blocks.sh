@@ -48,3 +48,21 @@ last=9999999999999999
   each_id '"entry", i, i - 1, "Title", i'; echo "end $count"
 } > expected
 expect_answers
+
+# As many again are waiting, and one word numbers them. Every other number is held, so they step
+# over those, and the commit finds no duplicate.
+{
+  echo begin
+  each_id '"put", i, 2 * i - 1, "Title", i'
+  each_id '"put", 2 * n + 1 - i, "- Late"'
+  printf '%s\n' "assign 1 $((2 * count - 1)) unassigned" "assign 1 $last unassigned"
+  printf '%s\n' unassigned commit dump
+} > input
+{
+  echo 'error no-room'
+  each_id '"moved", n + i, "-", 2 * i'; echo "end $count"
+  printf '%s\n' 'end 0' 'ok 5'
+  each_id '"entry", i, 2 * i - 1, "Title", i'
+  each_id '"entry", n + i, 2 * i, "Late"'; echo "end $((2 * count))"
+} > expected
+expect_answers
