@@ -281,6 +281,11 @@ pub fn Registry.unassigned<E>(self, visit: fn(Id, Record) fails E) -> Size {
 
 // The IDs of the entries that have no number, ascending.
 fn Registry.unassigned_ids(self) -> List<Id> {
+  claim every id: Id { result.has(id) == @is_waiting(id) }
+  claim every j in 0..result.size {
+    every i in 0..j { result[i] < result[j] }
+  }
+
   var ids = @working.ids(@state)
   ids.retain(id => @get(id)?.number is none)
   ids
