@@ -30,6 +30,10 @@ gives its earliest free number. `assign` gives numbers out, and `pack` closes th
     moved 3 BIO-3 BIO-2
     end 1
 
+`assign BIO-1 BIO-99 unassigned` numbers all the entries that are waiting, by ascending ID. Their
+numbers are one run from the one that `next` gives, unless it meets a number that's held. Then it steps
+over that number, so that no two entries share it. NOTES.md has an open question about this.
+
 An application calls the library, src/registry.stet. It isn't a package that `stet add` can take, so
 the application has to be built with these modules in its src/. This swaps those two numbers:
 
@@ -51,7 +55,8 @@ entries that it leaves alone.
 The operations on a block take a `Block`, which `Block.between(first, last)` in src/block.stet makes.
 It gives none for a bad block. A block's unused numbers cost no time, but `next` and `assign` step
 over the held ones from FIRST on, which takes about 40 ms for 100,000. So list many entries in one
-`assign`, and not in one each.
+`assign`, and not in one each. `assign_unassigned(block)` numbers all the waiting entries. Like
+`unassigned`, it looks through every entry to find them.
 
 Use one `Registry` for a folder at a time. Once another has written there, an older one reads the
 old records and fails to write, so open the folder again. There's no lock, so the caller has to keep
@@ -98,6 +103,9 @@ Blocks (src/block.stet, src/numbering.stet):
   the entries whose number differs, with the old and the new, in counting order.
 - `assign` gives its numbers in the order listed, and leaves no free number before any of them. It's
   only `no-room` if the block has fewer numbers that no unlisted entry holds than there are IDs.
+- R18: Once `assign_unassigned` has succeeded, no entry is without a number. One that had a number
+  keeps it, and no title changes. The two points above hold for it too, as if the waiting entries were
+  listed by ascending ID. In a transaction where none is waiting, it succeeds and moves nothing.
 - `pack` gives the block's numbers from FIRST on, in the order that `block` showed, so it leaves no
   gap. It's `no-room` exactly when `block` showed more entries than the block has numbers.
 
@@ -136,8 +144,8 @@ ones that this program passes, and see the calls made through `call_save` and `c
   each single disk error or kill. test/kill.sh kills the real program.
 - Two registries that take turns on a folder lose no answered commit (src/turns.tests).
 - 300,000 of the longest entries in one transaction (test/large.sh).
-- The time that a block takes: 100,000 entries are assigned in one line, and packed, in a block of
-  sixteen digits (test/blocks.sh).
+- The time that a block takes: 100,000 entries are assigned in one line, by their IDs and by
+  `unassigned`, and packed, in a block of sixteen digits (test/blocks.sh).
 
 ## What's checked as it runs
 The limits on IDs, numbers and titles are in their types, and are checked as each value is made. The
