@@ -63,13 +63,16 @@ old records and fails to write, so open the folder again. There's no lock, so th
 two from working at the same moment.
 
 ## What's proved
+The proofs cover the library's answers while a folder is open, and the order of its calls on files.
+That reopening gives back what was committed is only tested, and so are the driver's answers. Names
+such as P1 and R11 are SPEC.md's promises and rules.
+
 The committed state (src/committed.stet, src/index.stet):
 - In every committed state, no two entries hold the same number, and the index has exactly the
-  records' numbers. That includes a state that was read from files. So P1 to P3 cover every
-  committed state that can exist (`State`).
+  records' numbers. That includes a state that was read from files (`State`).
 - P1, P2: The commit check accepts exactly when no two entries would end up with the same number.
-  It then gives the resulting records, by how they differ from the committed ones. Otherwise it
-  names the least such number, with its two lowest holders (`State.check`).
+  It then gives just the records that would change. Otherwise it names the least such number, with
+  its two lowest holders (`State.check`).
 - P3: A commit step that's refused, or whose save fails, leaves the state unchanged. An accepted one
   gives exactly the records from applying the changes, and raises SEQ by one exactly when they
   differ. It's only `full` if it needs a SEQ past the limit. It saves once, with the new SEQ and the
@@ -89,8 +92,8 @@ The library's operations (src/registry.stet, src/transaction.stet):
   the least such number and its two lowest holders. If it succeeds, what `get` showed is committed.
 - A commit that changes something only succeeds once it has been added to the log, with the next SEQ
   and just the records that differ. One that's refused, or changes nothing, writes nothing.
-- Each other refusal comes exactly when the spec says. It changes no record, and leaves any
-  transaction open.
+- `no-transaction`, `in-transaction`, `absent`, `repeated` and `full` come exactly when the spec
+  says. They change no record, and leave any transaction open.
 
 Blocks (src/block.stet, src/numbering.stet):
 - R14: Two numbers make a block exactly when the first ends in a digit and counting from it reaches
@@ -104,37 +107,43 @@ Blocks (src/block.stet, src/numbering.stet):
 - `assign` gives its numbers in the order listed, and leaves no free number before any of them. It's
   only `no-room` if the block has fewer numbers that no unlisted entry holds than there are IDs.
 - R18: Once `assign_unassigned` has succeeded, no entry is without a number. One that had a number
-  keeps it, and no title changes. The two points above hold for it too, as if the waiting entries were
-  listed by ascending ID. In a transaction where none is waiting, it succeeds and moves nothing.
+  keeps it, and no title changes. It follows the rules for `assign`, with the waiting entries listed
+  by ascending ID. In a transaction where none is waiting, it succeeds and moves nothing.
 - `pack` gives the block's numbers from FIRST on, in the order that `block` showed, so it leaves no
   gap. It's `no-room` exactly when `block` showed more entries than the block has numbers.
 
-Replaying the log (`LogReader` in src/formats.stet). This starts from each line as it's parsed:
+Replaying the log (`LogReader` in src/formats.stet), for the lines that it's given:
 - R11: A line is accepted exactly when it parses, its SEQ is in sequence, and either the base has it
   or it can be applied. That takes at least one change, deleting only existing entries, and leaving
   numbers unique. It's applied exactly when its SEQ is above the base's.
 - A log that ends below the base's SEQ is damage. Damage names the right line.
 
 The calls on files (src/folder.stet, src/main.stet):
-- Adding to the log writes the commit's line once, at the log's recorded end, and only succeeds
-  after a sync that follows it. If either fails, it tries to cut the log back.
-- A checkpoint writes the committed state, syncs, renames and forces the folder, cuts to nothing and
-  syncs, in that order.
-- After either has failed, every later one fails without writing its line or its base.
-- Opening passes over no damage that a reader reports, and changes no file until the log has passed
-  its last check. It only cuts the log at its recorded end. After that, the driver only changes a
-  file in a commit or a checkpoint.
-- A data file is only taken for missing if a look for its name found nothing, not even a link.
+- A commit writes its line once, where the last whole line was found to end, and only succeeds after
+  forcing it to storage. If writing or forcing fails, it tries to cut the line off.
+- A checkpoint saves the committed records before it empties the log. The order is proved: it forces
+  the new base, renames it and forces the folder, and then empties and forces the log. That the new
+  base holds every record is only tested.
+- Once a commit or a checkpoint has failed on a file, no more lines or bases are written until the
+  folder is opened again.
+- Opening stops at any damage that it finds, and changes no file until the log has passed its last
+  check. That it reads all of `base` and `log`, and so finds all damage, is only tested.
+- Opening only cuts the log where its last whole line was found to end. After that, the driver only
+  changes a file in a commit or a checkpoint.
+- `log` or `base` only counts as missing if nothing has its name, not even a link. That's proved of
+  the look for the file. That opening stops at a file that it can't read is only tested.
 
-These are about calls that return, so they don't cover running out of memory. The claims about files
-don't say which file a call is on, or what a crash leaves in it. Those about a callback hold for the
-ones that this program passes, and see the calls made through `call_save` and `call_visit`.
+No proof rules out a panic or running out of memory. The proofs about files don't say which file a
+call is on, or what a crash leaves in it. `dump`, `unassigned` and the commit step hand their results
+to a callback. They're proved with this program's callbacks, up to the one-line helpers that make the
+call (`call_visit` and `call_save`).
 
 ## What's only tested
 - P7, P5: The driver's answers, and the bytes of `log` and `base`, against a model of two tables,
   across restarts and checkpoints (src/model.tests). Its runs have malformed lines, hundreds of
   entries, crowded blocks that overlap, and the last SEQs. No proof covers parsing a command, the
-  order of its errors, printing an answer, the exit codes, or the text of a log line or a base.
+  order of its errors, calling the right operation, printing an answer, the exit codes, or the text
+  of a log line or a base.
 - Splitting a file into lines, finding where the log's last whole line ends, reading a base's
   records, and recognizing a wrong form or CRC. Each file is tried with damage at every byte of its
   lines (src/folder.tests, src/formats.tests).
@@ -148,8 +157,11 @@ ones that this program passes, and see the calls made through `call_save` and `c
   `unassigned`, and packed, in a block of sixteen digits (test/blocks.sh).
 
 ## What's checked as it runs
-The limits on IDs, numbers and titles are in their types, and are checked as each value is made. The
-runtime keeps the driver to the folder that it's given (package.stet).
+The limits on IDs, numbers and titles are in their types, and are checked as each value is made. An
+application that makes one outside them, such as a number in lower case, panics. So pass what a
+person types through `parse_id`, `parse_number` or `parse_title`.
+
+The runtime keeps the driver to the folder that it's given (package.stet).
 
 ## What a power cut can still do
 The spec promises to survive kills. Power cuts are survived too, but for two known cases:
