@@ -75,3 +75,68 @@ README.md or NOTES.md names each of these, so they aren't counted as bugs.
 The claims bear out what README.md says of the state, the operations, the blocks and the log's replay.
 It said more than the claims on files do, and now says that these are only tested: that a checkpoint's
 base holds every record, that opening reads all of both files, and that it stops at an unreadable one.
+
+## 2027-01-06, second review, at fac91db
+One new bug. The code hasn't changed since the review above, so its two bugs still stand.
+
+### Bug 3: a commit is answered `ok` and lost, if `base` is replaced by `cp` while the folder is open
+Input, with no tmp/fair or tmp/copy at first. A copy of the folder is worked on, and then copied back
+while a driver sits idle:
+
+    printf 'begin\nput 1 BIO-1 Moss\ncommit\ncheckpoint\n' | tmp/main tmp/fair
+    cp -a tmp/fair tmp/copy
+    printf 'begin\nput 2 BIO-2 Fern\ncommit\ncheckpoint\n' | tmp/main tmp/copy
+    { sleep 1; cp tmp/copy/base tmp/copy/log tmp/fair/
+      printf 'begin\nput 3 BIO-3 Salt\ncommit\n'
+    } | tmp/main tmp/fair
+    printf 'list\nnext BIO-1 BIO-9\n' | tmp/main tmp/fair
+
+Right answer: the commit of entry 3 gets `io base` and exit 4, and changes no file. SPEC.md leaves it
+to the caller to keep other processes out, but NOTES.md promises this "if `base` is replaced ... by
+hand", and its rule 5 says that an answered commit is never lost.
+
+What it did: it answered `ok 2` and exited 0, with nothing on standard error. Reopening gave `BIO-1 1`,
+`BIO-2 2`, `end 2` and `number BIO-3`, with no warning. So entry 3 is gone, and its number is offered
+again.
+
+Copying an older backup over a folder that has just had a checkpoint isn't noticed either. The next
+commit was answered `ok 3`, and then the folder wouldn't open (`damaged log line 1`). Nor is emptying
+`base` (`ok 2`, and then `damaged base`). The review above says that a replaced `base` is refused. That
+held here only when the new one was put there by `mv`.
+
+### More inputs for bugs 1 and 2
+- Bug 1 needs no copy just after a checkpoint. `mv log log.1` alone, as a log rotator would do, let the
+  next commit be answered `ok 2`, and it was gone on reopening.
+- Bug 2 also comes when an open fails with EMFILE: a line about `ulimit -n` precedes `io FILE`. And
+  when a `close` fails, "its last writes may be lost" can be printed with exit 0 and nothing lost.
+
+### Not counted as bugs, for the owner to decide
+- A copy made with hard links shares its log. After one commit in `a`, `cp -al a b` and a `checkpoint`
+  in `b`, `dump` in `a` gave `end 0` with no warning. No two drivers ran at once. R10 allows this, but
+  it makes such a copy unsafe as a backup.
+- An out-of-date driver can answer `ok` for a record that the folder doesn't hold. A second driver moved
+  entry 1 from BIO-1 to BIO-7. The first then put it as BIO-1, saw no change, and answered `ok 2`.
+  Reopening showed BIO-7. NOTES.md only promises a failure for a "commit of a change".
+- If standard input is a file, lines that are added to it during the run are never read, even when the
+  driver hasn't reached them yet. A transaction added during a long `dump` got no answer, and exit 0.
+- Three losses follow from SPEC.md as it's written. Deleting `base` just after a checkpoint gives an
+  empty fair with no warning. One wrong bit in the log's last LF makes an answered commit a torn write,
+  which is cut off. If `log` or `base` is a link to `base.new`, opening deletes the data.
+
+### What else was tried, and was right
+- 5,244 runs with one injected error each: twelve kinds of error at each call on a file or a stream,
+  including opens, reads, stats, closes and removals, on a new, a used and a torn folder. None lost an
+  answered commit, gave a wrong answer or changed the mode of a private `base`.
+- A folder that can't be forced, and a system without `openat2` or `statx`.
+- 150 stops by SIGINT, SIGTERM or SIGHUP among commits and checkpoints.
+- Non-blocking pipes, sockets and a terminal as the standard streams, input a byte at a time, and an
+  input file that's partly read. CRLF, a byte order mark, and IDs that would wrap at 64 or 128 bits.
+- `base.new` as a folder, a pipe or a link. Data files as absolute or roundabout links within the
+  folder. The folder renamed, or its link pointed elsewhere, in use.
+- Files past 2 GiB: 9,600,000 entries in one commit took 27 s and 10 GB of memory. Reopening with a
+  checkpoint took 18 s and 13 GB, and `dump` then counted them all. Reopening needs about a third more
+  memory than the commit did, until there's a checkpoint.
+- Times on 100,000 entries: IDs that are multiples of 8,192, 100,000 aborted or refused commits, 10,000
+  small packs, and every number reversed each took under a second. `block BIO-9 BIO-10` takes 6 ms.
+
+This review's issue left out the check of what README.md calls proved.
