@@ -1,13 +1,7 @@
 # Notes
 
 ## Open questions about the spec
-- What should `assign FIRST LAST unassigned` do when its run meets a number that's held? Its ticket
-  gives each entry "the number after the one before", so that the cards come out as one run. But with
-  BIO-1 and BIO-3 held, two waiting entries would get BIO-2 and BIO-3. That breaks rule 7, and the
-  commit would then drop the whole transaction. Starting the run at BIO-4, or answering `no-room`,
-  would break rule 8. So it steps over held numbers, and they get BIO-2 and BIO-4 (R18). If one
-  unbroken run matters more, rule 8 has to change. Until then, a registrar can get one by giving a
-  FIRST that's past the block's last held number, or by running `pack` first.
+None.
 
 ## Rules that must always hold
 1. No two committed entries ever hold the same number.

@@ -32,7 +32,8 @@ gives its earliest free number. `assign` gives numbers out, and `pack` closes th
 
 `assign BIO-1 BIO-99 unassigned` numbers all the entries that are waiting, by ascending ID. Their
 numbers are one run from the one that `next` gives, unless it meets a number that's held. Then it steps
-over that number, so that no two entries share it. NOTES.md has an open question about this.
+over that number, so that no two entries share it. For an unbroken run, give a FIRST that's past the
+block's last held number, or run `pack` first.
 
 An application calls the library, src/registry.stet. It isn't a package that `stet add` can take, so
 the application has to be built with these modules in its src/. This swaps those two numbers:

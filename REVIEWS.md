@@ -47,7 +47,7 @@ README.md or NOTES.md names each of these, so they aren't counted as bugs.
   tries, both answered `ok 1`, and reopening in the last showed just one of the two entries. When they
   take turns, the older one offers a taken number by `next`, and its commit then gets `io log`.
 - `assign ... unassigned` doesn't always give the one run that its ticket asks for. With BIO-1 and
-  BIO-3 held, two waiting entries got BIO-2 and BIO-4. This is the open question in NOTES.md.
+  BIO-3 held, two waiting entries got BIO-2 and BIO-4. The owner has since said that's right.
 - With `log` made private (mode 600), the first checkpoint put all the records in a `base` that
   anyone can read (644).
 - A last log line that's torn in the middle but has its LF, as a power cut can leave it, gave
