@@ -429,3 +429,54 @@ test "the given example of numbering the waiting entries while others share a nu
     ("commit\ndump", "error duplicate CHE-1 1 2\nend 0"),
   ]))
 }
+
+test "the given examples of commits between checkpoints" {
+  with_files([], () => {
+    expect_answers([
+      ("begin\nput 1 A-1 Moss\nput 2 A-3 Fern", "ok\nok\nok"),
+      ("put 3 - Salt\nput 4 - Rust", "ok\nok"),
+      ("assign A-1 A-3 unassigned", "error no-room"),
+      ("unassigned", "entry 3 - Salt\nentry 4 - Rust\nend 2"),
+      ("assign A-1 A-9 unassigned", "moved 3 - A-2\nmoved 4 - A-4\nend 2"),
+      ("commit\nbegin\ndel 1", "ok 1\nok\nok"),
+    ])
+
+    expect_answers([
+      ("list", "A-1 1\nA-2 3\nA-3 2\nA-4 4\nend 4"),
+      ("checkpoint\ncheckpoint", "ok\nok"),
+      ("begin\ndel 2\ncommit\ncheckpoint", "ok\nok\nok 2\nok"),
+      ("begin\nput 5 A-3 Kelp\ncommit", "ok\nok\nok 3"),
+    ])
+  })
+}
+
+test "the given examples of writing to a folder that opening has tidied" {
+  files: [(Str, [u8])] = [
+    ("d/base", "B\t1\t1\nE\t1\tBIO-1\tMoss\nZ\t3eaff989\n"),
+    (
+      "d/log",
+      "T\t1\t1\tP\t1\tBIO-1\tMoss\t596d2c43\nT\t2\t1\tP\t2\tBIO-2\tFern\te26a0e30\nT\t3\t1",
+    ),
+    ("d/base.new", "B\t2"),
+  ]
+
+  with_files(files, () => {
+    expect_answers(
+      [
+        ("begin\nput 3 BIO-3 Salt\ncommit\ncheckpoint", "ok\nok\nok 3\nok"),
+        ("begin\ndel 1\ncommit", "ok\nok\nok 4"),
+      ],
+      stderr: "torn: dropped 5 bytes\n",
+    )
+
+    expect_answers([("dump", "entry 2 BIO-2 Fern\nentry 3 BIO-3 Salt\nend 2")])
+  })
+}
+
+test "the given example of a base with no log" {
+  with_files([("d/base", "B\t7\t1\nE\t1\tBIO-1\tMoss\nZ\ta373f29a\n")], () => expect_answers([
+    ("begin\nput 2 BIO-2 Fern\ncommit", "ok\nok\nok 8"),
+    ("begin\ndel 1\ncommit", "ok\nok\nok 9"),
+    ("list", "BIO-2 2\nend 1"),
+  ]))
+}
