@@ -2,6 +2,7 @@
 import file_details
 import io
 import system
+import unix
 import ./committed { NetChanges, State }
 import ./entry { Seq }
 import ./formats { BaseReader, Damage, LogReader }
@@ -39,8 +40,18 @@ pub unique type Folder {
 
 pub data Opened { folder: Folder, state: State, torn_bytes: Size }
 
+spec fn has_locked() -> Bool {
+  last unix.FileControl.flock(_, mode) returned :done and mode is :exclusive
+}
+
 // Creates the folder if it's absent, and recovers the committed state from it (R11, R12).
 pub fn open(path: Path) -> Opened {
+  // It only succeeds once the system has given it the folder to itself. Until then it doesn't look
+  // at a data file, since another holder could be changing it.
+  claim if succeeds { has_locked() }
+  claim before open_data_file(_) { has_locked() }
+  claim before Folder.tidy(_, _) { has_locked() }
+
   // No file is changed until all the checks have passed.
   claim before Folder.tidy(_, _) { LogReader.finish returned _ }
   claim never uses files except [files.read, make_if_absent, Folder.tidy]
