@@ -19,6 +19,7 @@ None.
    `block` showed.
 10. Once `assign FIRST LAST unassigned` has succeeded, no working entry is without a number. An entry
     that already had a number keeps it, and no title changes. Rules 7 and 8 hold for it too.
+11. A folder is never open twice at once.
 
 ## Other rules
 - In the library, `assign` with no IDs moves nothing, and succeeds in a transaction.
@@ -41,12 +42,11 @@ None.
   ascending order of ID, even in a line that's skipped. An empty `base` is damage.
 - An applied log line that puts a record as it already was isn't damage, and it takes its SEQ.
 - In the library, once a write has failed, every later commit of a change or checkpoint fails in the
-  same way, until the folder is opened again. The failed commit's transaction stays open.
-- If a folder is opened twice, a write through one `Registry` leaves the other out of date. That one
-  still reads the old records, but its next commit of a change or checkpoint fails with `io log` or
-  `io base`, and changes no file. The same goes if `base` is replaced, or `log` resized, by hand.
-- There's no lock, so two that work on a folder at the same moment can undo each other's commits,
-  whether they're processes or tasks. The caller has to prevent that.
+  same way, until the folder is closed and opened again. The failed commit's transaction stays open.
+- The lock is an exclusive flock on the folder itself, so `flock FOLDER COMMAND` keeps drivers out too.
+  It takes permission to read the folder. Without that, it's `bad folder`.
+- If `base` is replaced, or `log` resized, by hand, the next commit of a change or checkpoint fails
+  with `io base` or `io log`, and changes no file.
 - A last log line that a power cut tore in the middle is damage if its LF reached the disk, though its
   commit was never answered. The folder won't open until that line is removed by hand.
 - If a failed sync isn't cut back, a later power cut can lose that line and the answered commits after

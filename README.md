@@ -59,9 +59,18 @@ over the held ones from FIRST on, which takes about 40 ms for 100,000. So list m
 `assign`, and not in one each. `assign_unassigned(block)` numbers all the waiting entries. Like
 `unassigned`, it looks through every entry to find them.
 
-Use one `Registry` for a folder at a time. Once another has written there, an older one reads the
-old records and fails to write, so open the folder again. There's no lock, so the caller has to keep
-two from working at the same moment.
+## While a folder is open
+Every other opening is refused at once, even one that would only read. The driver writes `folder in use`
+and exits 5, and `Registry.open` fails with `FolderInUse`, from src/folder.stet. The folder is free
+once its `Registry` is closed or dropped, or its process ends. So close it before you open it again,
+as you have to after an `IoFailure`:
+
+    pub fn reopen(take fair: Registry, folder: Path) -> Registry {
+      fair.close()
+      Registry.open(folder)
+    }
+
+On a network disk (NFS or SMB), the lock may only keep out programs on the same machine.
 
 ## What's proved
 The proofs cover the library's answers while a folder is open, and the order of its calls on files.
@@ -120,6 +129,8 @@ Replaying the log (`LogReader` in src/formats.stet), for the lines that it's giv
 - A log that ends below the base's SEQ is damage. Damage names the right line.
 
 The calls on files (src/folder.stet, src/main.stet):
+- R19: Opening only reads or tidies the data files, and only succeeds, once the system has given it an
+  exclusive lock. That the lock is on this folder, and lasts until it's closed, is only tested.
 - A commit writes its line once, where the last whole line was found to end, and only succeeds after
   forcing it to storage. If writing or forcing fails, it tries to cut the line off.
 - A checkpoint saves the committed records before it empties the log. The order is proved: it forces
@@ -152,7 +163,9 @@ call (`call_visit` and `call_save`).
 - P6: Kills, power cuts and failing disks on a simulated machine, apart and together, and a log
   that's cut at every byte (src/crashes.tests). src/power.tests has a power cut at each moment after
   each single disk error or kill. test/kill.sh kills the real program.
-- Two registries that take turns on a folder lose no answered commit (src/turns.tests).
+- R19: A second opening is refused and changes no file, and no answered commit is lost, with
+  registries and tasks in one program (src/turns.tests), and with two drivers (src/sharing.tests,
+  test/sharing.sh).
 - 300,000 of the longest entries in one transaction (test/large.sh).
 - The time that a block takes: 100,000 entries are assigned in one line, by their IDs and by
   `unassigned`, and packed, in a block of sixteen digits (test/blocks.sh).

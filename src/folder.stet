@@ -7,11 +7,18 @@ import ./committed { NetChanges, State }
 import ./entry { Seq }
 import ./formats { BaseReader, Damage, LogReader }
 
-// The path isn't a folder, and can't be made one.
+// The path isn't a folder and can't be made one, or the system can't keep others out of it.
 pub data BadFolder {}
 
 BadFolder is Shown {
   fn text(self) -> LogLine { "bad folder" }
+}
+
+// The folder is open already, in this program or another.
+pub data FolderInUse {}
+
+FolderInUse is Shown {
+  fn text(self) -> LogLine { "folder in use" }
 }
 
 // The data file that couldn't be read, written or forced.
@@ -29,6 +36,7 @@ IoFailure is Shown {
 
 pub unique type Folder {
   path: Path,
+  lock: io.Folder,  // Every other opening is refused until this is dropped.
   // The base that the log goes on from. It's kept open, so that no later one can be taken for it.
   base: io.File?,
   // The log isn't opened for writing until it has to be, so a run that only reads creates no file.
@@ -54,7 +62,7 @@ pub fn open(path: Path) -> Opened {
 
   // No file is changed until all the checks have passed.
   claim before Folder.tidy(_, _) { LogReader.finish returned _ }
-  claim never uses files except [files.read, make_if_absent, Folder.tidy]
+  claim never uses files except [files.read, make_if_absent, lock_folder, Folder.tidy]
 
   // No damage is passed over, and the state is the one that the log's reader ended with.
   claim before Folder.tidy(_, _) {
@@ -67,7 +75,8 @@ pub fn open(path: Path) -> Opened {
     last LogReader.finish returned state and identical(result.state, state)
   }
 
-  make_if_absent(path)
+  make_if_absent(path) catch _ { fail BadFolder {} }
+  lock = lock_folder(path)
   base = open_data_file("{path}/base") catch _ { fail IoFailure.base }
   base_state = read_base(base) catch io.Error(_) { fail IoFailure.base }
 
@@ -75,16 +84,26 @@ pub fn open(path: Path) -> Opened {
   extent = read_log(path, edit reader) catch io.Error(_) { fail IoFailure.log }
 
   state = reader.finish()
-  var folder = Folder { path, base, log_size: extent.whole_bytes }
+  var folder = Folder { path, lock, base, log_size: extent.whole_bytes }
   folder.tidy(is_torn: extent.torn_bytes > 0)
   Opened { folder, state, torn_bytes: extent.torn_bytes }
 }
 
 fn make_if_absent(path: Path) {
-  {
-    if io.stat(path)?.kind != :folder { file_details.make_folder(path, 0o777) }
-  } catch _ {
-    fail BadFolder {}
+  if io.stat(path)?.kind == :folder { return }
+
+  // Another opening may have just made it. If it isn't a folder, locking it fails.
+  file_details.make_folder(path, 0o777) catch io.Error { reason: :exists, .. } {}
+}
+
+// The lock is on the folder itself, so it needs no file, holds by any path, and ends with the
+// process. `io.lock` takes the same one, but would add the clock and randomness to SPEC.md's Reach.
+fn lock_folder(path: Path) -> io.Folder {
+  folder = io.Folder.open_to_edit(path) catch _ { fail BadFolder {} }
+  match unix.FileControl.flock(folder.handle, :exclusive) {
+    :done => folder
+    :failed(:busy) => fail FolderInUse {}
+    :failed(_) => fail BadFolder {}
   }
 }
 
@@ -235,8 +254,7 @@ pub fn Folder.checkpoint(edit self, state: State) {
   @cut_log_to(0) catch _ { fail @stop_writing(:log) }
 }
 
-// Fails after an earlier failure, or if the folder has been opened again and written to. A write
-// would then undo those commits. Each of them makes the log longer, until the base is replaced.
+// Fails after an earlier failure, or if someone has replaced the base or resized the log.
 fn Folder.check_may_write(edit self) {
   if @failure is some(earlier) { fail earlier }
   if not (@has_same_base() catch _ { false }) { fail @stop_writing(:base) }

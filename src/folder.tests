@@ -18,6 +18,33 @@ test "opening makes the folder, but no file and no parent" {
   expect open("file") fails BadFolder {}
 }
 
+test "a folder that's in use is refused before it's checked or tidied" {
+  _holder = open("d")
+  Fs.write_file("d/log", each("junk\n", "torn"))
+  Fs.write_file("d/base.new", "B")
+  before = copy Fs.files
+  expect open("d") fails FolderInUse {}
+  expect Fs.files == before
+}
+
+test "a folder that the system can't lock is a bad one, and isn't tidied" {
+  Fs.write_file("d/log", "torn")
+  Fs.has_flock = false
+  expect open("d") fails BadFolder {}
+  expect Fs.files["d/log"] == "torn".bytes
+}
+
+test "a failed opening lets go of the folder, but a failed write doesn't" {
+  Fs.write_file("d/log", "junk\n")
+  expect open("d") fails Damage.log_line(1)
+
+  Fs.write_file("d/log", "")
+  var opened = open("d")
+  Fs.failing_syncs = 1
+  expect opened.folder.append(1, addition(1)) fails :log
+  expect open("d") fails FolderInUse {}
+}
+
 test "appended commits outlast a power cut" {
   var opened = open("d")
   opened.folder.append(1, addition(1))
@@ -111,12 +138,14 @@ test "a checkpoint moves the commits to the base, and the log goes on from there
 
   opened.folder.append(3, addition(3))
   expect Fs.files["d/log"] == line(3).bytes
+  _ = take opened
   expect open("d").state.records.keys() == [1, 2, 3]
 }
 
 test "a power cut in a checkpoint does no damage, even after a line that was never forced" {
   var first = open("d")
   first.folder.append(1, addition(1))
+  _ = take first
   io.open_to_write("d/log").add(line(2))
 
   var second = open("d")
@@ -142,6 +171,7 @@ test "after a failed sync, the next run's commits outlast a power cut" {
   first.folder.append(1, addition(1))
   Fs.failing_syncs = 1
   expect first.folder.append(2, addition(9)) fails :log
+  _ = take first
 
   var second = open("d")
   second.folder.append(2, addition(2))
@@ -178,6 +208,7 @@ test "a power cut in a checkpoint does no damage to a long log" {
   var opened = open("d")
   opened.folder.append(1, long_additions())
   opened.folder.append(2, addition(1))
+  _ = take opened
   opened = open("d")
   Disk.power_loss_after = each(0..16)
   opened.folder.checkpoint(opened.state) catch _ {}
@@ -248,11 +279,13 @@ test "each sync that fails in a checkpoint names its file, and stops the writing
     each((0, IoFailure.new_base), (1, IoFailure.base), (2, IoFailure.base), (3, IoFailure.log))
   var opened = open("d")
   opened.folder.append(1, addition(1))
-  current = open("d")
+  _ = take opened
+  opened = open("d")
   Fs.syncs_before_failure = working_syncs
-  expect opened.folder.checkpoint(current.state) fails IoFailure(found) and found == failure
+  expect opened.folder.checkpoint(opened.state) fails IoFailure(found) and found == failure
 
   Fs.syncs_before_failure = none
   expect opened.folder.append(2, addition(2)) fails IoFailure(found) and found == failure
+  _ = take opened
   expect open("d").state.records.keys() == [1]
 }

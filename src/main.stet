@@ -4,7 +4,7 @@
 import io
 import system
 import ./driver
-import ./folder { BadFolder, IoFailure }
+import ./folder { BadFolder, FolderInUse, IoFailure }
 import ./formats { Damage }
 import ./registry { Registry }
 
@@ -32,6 +32,7 @@ fn main() -> u8 {
       BadFolder(bad) => io.report(2, "{bad}")
       Damage(damage) => io.report(3, "{damage}")
       IoFailure(file) => io.report(4, "{file}")
+      FolderInUse(in_use) => io.report(5, "{in_use}")
       io.Error(stream) => io.report(4, "io {system.unquoted_line(stream.path)}")
     }
   }

@@ -10,7 +10,7 @@ with Fs, Disk, FileInfo, FileControl = FakeDisk.new()
 const last_seq = 4
 
 // These are more than a whole run makes, which a test below checks.
-const call_limit = 65
+const call_limit = 85
 const change_limit = 35
 
 // Commit `seq` swaps the numbers of entries 1 and 2. Its line in the log is as long as no other's.
@@ -66,7 +66,7 @@ test "the limits reach past the end of a run" {
   var known = 0
   Fs.failing_calls = [call_limit - 1]
   carry_on(edit known)
-  expect Disk.changes_tried < change_limit
+  expect not Fs.failing_calls.is_empty() and Disk.changes_tried < change_limit
 }
 
 test "a power cut after any disk error loses nothing that was acknowledged or shown" {

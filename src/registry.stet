@@ -1,6 +1,5 @@
 // The library that a registrar's application calls: entries with unique project numbers, kept in a
-// folder. Only one process may use a folder at once. If it opens one twice, a write through either
-// Registry leaves the other out of date: that one still reads the old records, but fails to write.
+// folder. A Registry has its folder to itself until it's closed or dropped.
 part numbering
 
 import ./block { Block }
@@ -68,7 +67,7 @@ pub spec fn Registry.shows_changes(self) -> Bool {
   any id: Id { @get(id) != @state.records.get(id) }
 }
 
-// Opens the folder, and creates it if it's absent.
+// Opens the folder, and creates it if it's absent. Fails with FolderInUse if it's open already.
 pub fn Registry.open(path: Path) -> Registry {
   claim if succeeds { not result.is_in_transaction }
   claim if succeeds {
@@ -78,6 +77,9 @@ pub fn Registry.open(path: Path) -> Registry {
   Opened { folder: files, state, torn_bytes } = take folder.open(path)
   Registry { folder: files, state, torn_bytes }
 }
+
+// Lets go of the folder, so that it can be opened again. An open transaction is dropped.
+pub fn Registry.close(take self) { _ = take self }
 
 pub fn Registry.begin(edit self) {
   claim if old @is_in_transaction { fails Refusal.in_transaction } else { succeeds }

@@ -18,6 +18,7 @@ test "numbers may be swapped within a transaction (example 1)" {
   expect registry.find("BIO-2") == [1, 2]
   registry.put(2, Record { number: "BIO-1", title: "Fern" })
   expect registry.commit() == 2
+  registry.close()
   expect Registry.open("d").find("BIO-2") == [1]
 }
 
@@ -41,12 +42,14 @@ test "the log stays consecutive if a checkpoint didn't get to empty it (example 
   var registry = with_moss_and_fern()
   log = copy Fs.files["d/log"]
   registry.checkpoint()
+  registry.close()
   Fs.write_file("d/log", log)
 
   registry = Registry.open("d")
   registry.begin()
   registry.delete(1)
   expect registry.commit() == 2
+  registry.close()
   expect Fs.files["d/log"].starts_with(log) and Registry.open("d").list().size == 1
 }
 
@@ -72,18 +75,20 @@ test "a commit that can't be saved doesn't become current" {
   Fs.failing_syncs = 1
   expect registry.commit() fails folder.IoFailure.log
   registry.abort()
-  expect registry.get(1) is not none and Registry.open("d").get(1) is not none
+  expect registry.get(1) is not none
+  registry.close()
+  expect Registry.open("d").get(1) is not none
 }
 
-test "a registry that's left open doesn't undo a commit that another has made since" {
+test "a folder can be opened again once it's closed, which drops an open transaction" {
   var first = with_moss_and_fern()
-  var second = Registry.open("d")
-  second.begin()
-  second.put(3, Record { number: "CHE-1", title: "Salt" })
-  expect second.commit() == 2
+  first.begin()
+  first.delete(1)
+  expect Registry.open("d") fails folder.FolderInUse {}
 
-  first.checkpoint() catch IoFailure(_) {}
-  expect Registry.open("d").find("CHE-1") == [3]
+  first.close()
+  expect Fs.open_count() == 0
+  expect Registry.open("d").find("BIO-1") == [1]
 }
 
 fn biology(last: Number) -> Block { Block.between("BIO-1", last) else panic("it's a good block") }

@@ -1,21 +1,26 @@
-// Two registries that are open on one folder, and take turns.
+// Several users of one folder, in one program.
+import file_details
 import system { FakeDisk }
+import tasks
 import ./entry { Record }
-import ./folder { IoFailure }
+import ./folder { FolderInUse }
 import ./registry { Registry }
 
 with Fs, Disk, FileInfo, FileControl = FakeDisk.new()
 
-type Turn = commit | checkpoint | reopen
+type Turn = commit | checkpoint | let_go
 
-// Every commit adds an entry, and its line in the log is as long as any other's.
 fn add_entry(edit registry: Registry, id: Int) -> Int {
   registry.begin()
   registry.put(id, Record { number: "N{id}", title: "x" })
   registry.commit()
 }
 
-test "whoever has seen the last write may write, and no answered commit is lost" {
+fn expect_entries_up_to(last_id: Int) {
+  expect Registry.open("d").list().map(((_, id)) => id) == List.filled_by(last_id, at => at + 1)
+}
+
+test "an opening is refused exactly while another holds the folder, and no answered commit is lost" {
   set_time_limit(120s)
   var seq = 0
 
@@ -29,35 +34,53 @@ test "whoever has seen the last write may write, and no answered commit is lost"
     Fs.write_file("d/log", log)
   }
 
-  var registries = [Registry.open("d"), Registry.open("d")], is_current = [true, true]
+  file_details.make_symlink("d", "link")
+  paths: [Path; 2] = ["d", "link"]
+  var registries: List<Registry?> = [none, none]
   for round in 0..5 {
     who = if round == 0 { 0 } else { each(0, 1) }
-    turn = each(Turn.all)
-    edit registry = registries[who]
-    if turn is :reopen {
-      registry = Registry.open("d")
-      is_current[who] = true
-    } else if is_current[who] {
-      if turn is :commit {
+    if registries[1 - who] is not none {
+      files = copy Fs.files
+      expect Registry.open(paths[who]) fails FolderInUse {}
+      expect Fs.files == files
+      continue
+    }
+
+    var registry = registries[who].take() else Registry.open(paths[who])
+    match each(Turn.all) {
+      :commit => {
         seq += 1
         expect add_entry(edit registry, seq) == seq
-      } else {
-        registry.checkpoint()
       }
-
-      is_current[1 - who] = false
-    } else {
-      files = copy Fs.files
-      if turn is :commit {
-        expect add_entry(edit registry, 9) fails IoFailure(_)
-        registry.abort()
-      } else {
-        expect registry.checkpoint() fails IoFailure(_)
-      }
-
-      expect Fs.files == files
+      :checkpoint => registry.checkpoint()
+      :let_go => continue
     }
+
+    registries[who] = registry
   }
 
-  expect Registry.open("d").list().map(((_, id)) => id) == List.filled_by(seq, at => at + 1)
+  registries.clear()
+  expect_entries_up_to(seq)
+}
+
+fn open_when_free() -> Registry {
+  loop {
+    return Registry.open("d") catch FolderInUse(_) {
+      _ = tasks.sleep(1ms)
+      continue
+    }
+  }
+}
+
+test "tasks that all want the folder at once get it one at a time" {
+  seqs = tasks.map([1, 2, 3, 4], id => {
+    var registry = open_when_free()
+    _ = tasks.sleep(5ms)
+    seq = add_entry(edit registry, id)
+    registry.checkpoint()
+    seq
+  })
+
+  expect seqs.sorted() == [1, 2, 3, 4]
+  expect_entries_up_to(4)
 }

@@ -1,0 +1,81 @@
+#!/bin/sh
+# Opens, copies and changes a folder while the built program has it open.
+set -eu
+
+commit_of() { printf 'begin\nput %s BIO-%s Moss\ncommit\n' "$1" "${2:-$1}"; }
+
+check() {
+  if [ "$1" != "$2" ]; then
+    echo "$case: expected '$2', but got '$1'"
+    exit 1
+  fi
+}
+
+# expect FOLDER INPUT RESULT runs a driver to its end. RESULT is all that it prints, on one line.
+expect() {
+  check "$(echo "$2" | { timeout 60 "$PROGRAM" "$1" 2>&1 || echo "exit $?"; } | paste -sd ,)" "$3"
+}
+
+# hold FOLDER starts a driver that stays running.
+hold() {
+  mkfifo to from
+  "$PROGRAM" "$1" < to > from 2>&1 &
+  holder=$!
+  exec 3> to 4< from
+  rm to from
+}
+
+# ask INPUT ANSWERS expects the running driver to give one line for each line of input.
+ask() {
+  echo "$1" >&3
+  check "$(timeout 60 head -n "$(echo "$1" | wc -l)" <&4 | paste -sd ,)" "$2"
+}
+
+# release CODE expects the running driver to end with this code, and to print nothing more.
+release() {
+  exec 3>&-
+  code=0
+  wait $holder 2> /dev/null || code=$?
+  check "$code$(cat <&4)" "$1"
+}
+
+start_case() {
+  case=$1
+  rm -rf d copy
+}
+
+start_case 'a second driver is refused by any path, until the first is killed'
+hold d
+ask "$(commit_of 1)" 'ok,ok,ok 1'
+ln -s d link
+for path in d link ./d/ d/../d "$PWD/d"; do
+  expect "$path" list 'folder in use,exit 5'
+done
+ask "$(commit_of 2)" 'ok,ok,ok 2'
+kill -9 $holder
+release 137
+expect d list 'BIO-1 1,BIO-2 2,end 2'
+
+start_case 'a driver that only reads keeps others out, and makes no file'
+hold d
+ask list 'end 0'
+expect d "$(commit_of 1)" 'folder in use,exit 5'
+check "$(ls -A d)" ''
+release 0
+
+for round in $(seq 50); do
+  start_case 'two drivers commit in a new folder at the same moment'
+  for id in 1 2; do
+    commit_of $id | "$PROGRAM" d > out$id 2>&1 &
+  done
+  wait
+
+  for id in 1 2; do
+    if grep -q '^ok [12]$' out$id; then
+      expect d "get $id" "entry $id BIO-$id Moss"
+    else
+      check "$(cat out$id)" 'folder in use'
+      expect d list "BIO-$((3 - id)) $((3 - id)),end 1"
+    fi
+  done
+done
