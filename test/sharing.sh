@@ -79,3 +79,53 @@ for round in $(seq 50); do
     fi
   done
 done
+
+# refuse WRITE FILE expects the running driver's commit or checkpoint to fail, and change no file.
+refuse() {
+  before=$(ls -liA --full-time d)
+  if [ "$1" = commit ]; then ask "$(commit_of 3)" "ok,ok,io $2"; else ask checkpoint "io $2"; fi
+  release 4
+  check "$(ls -liA --full-time d)" "$before"
+}
+
+# copy_back INPUT commits and checkpoints in a copy, and copies that over a folder that's open.
+copy_back() {
+  expect d "$(commit_of 1; echo checkpoint)" 'ok,ok,ok 1,ok'
+  touch -d '1 minute ago' d/base  # The disk's clock may not tick before the copy comes back.
+  cp -a d copy
+  expect copy "$(echo "$1"; echo checkpoint)" 'ok,ok,ok 2,ok'
+  hold d
+  ask 'get 2' none
+  cp copy/base copy/log d/
+}
+
+for write in commit checkpoint; do
+  start_case "a $write after a newer backup is copied in"
+  copy_back "$(commit_of 2)"
+  refuse $write base
+  expect d list 'BIO-1 1,BIO-2 2,end 2'
+
+  start_case "a $write after a backup of the same size is copied in"
+  copy_back "$(commit_of 1 7)"
+  refuse $write base
+  expect d list 'BIO-7 1,end 1'
+
+  for change in 'cp copy/base d/' ': > d/base'; do
+    start_case "a $write after an older or empty base is put in by $change"
+    hold d
+    ask "$(commit_of 1; echo checkpoint)" 'ok,ok,ok 1,ok'
+    cp -a d copy
+    ask "$(commit_of 2; echo checkpoint)" 'ok,ok,ok 2,ok'
+    eval "$change"
+    refuse $write base
+  done
+done
+
+start_case 'an ordinary copy and a change of permissions are harmless'
+hold d
+ask "$(commit_of 1; echo checkpoint; commit_of 2)" 'ok,ok,ok 1,ok,ok,ok,ok 2'
+cp -a d copy
+chmod 600 d/log
+ask "$(commit_of 3)" 'ok,ok,ok 3'
+release 0
+expect d list 'BIO-1 1,BIO-2 2,BIO-3 3,end 3'
