@@ -20,6 +20,8 @@ None.
 10. Once `assign FIRST LAST unassigned` has succeeded, no working entry is without a number. An entry
     that already had a number keeps it, and no title changes. Rules 7 and 8 hold for it too.
 11. A folder is never open twice at once.
+12. A commit is only answered `ok` if reopening would show it, within R20's limits.
+13. A refused opening or write changes no file.
 
 ## Other rules
 - In the library, `assign` with no IDs moves nothing, and succeeds in a transaction.
@@ -45,8 +47,9 @@ None.
   same way, until the folder is closed and opened again. The failed commit's transaction stays open.
 - The lock is an exclusive flock on the folder itself, so `flock FOLDER COMMAND` keeps drivers out too.
   It takes permission to read the folder. Without that, it's `bad folder`.
-- If `base` is replaced, or `log` resized, by hand, the next commit of a change or checkpoint fails
-  with `io base` or `io log`, and changes no file.
+- If another folder has taken the open one's path, a checkpoint or a commit of a change fails, even if
+  both are empty or the files were moved across, since the lock isn't on it. It's `io log`, unless R20
+  makes it `io base`.
 - A last log line that a power cut tore in the middle is damage if its LF reached the disk, though its
   commit was never answered. The folder won't open until that line is removed by hand.
 - If a failed sync isn't cut back, a later power cut can lose that line and the answered commits after

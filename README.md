@@ -72,6 +72,16 @@ as you have to after an `IoFailure`:
 
 On a network disk (NFS or SMB), the lock may only keep out programs on the same machine.
 
+The lock doesn't stop `cp` or `mv`, so close the folder before you restore a backup or move its files.
+If `base` or `log` has appeared or gone, is another file, or has another size or modification time, the
+next checkpoint or commit of a change fails with `io base` or `io log`, and changes no file. Open the
+folder again to go on from what it now holds. Taking an ordinary copy, or changing permissions, is
+harmless.
+
+That check has a limit. Other changes can go unnoticed, such as an edit that keeps a file's size and
+either puts its time back or falls in the same tick of the disk's clock. So can any change that's made
+during the write. Reads, and a commit that changes nothing, answer from memory and make no check.
+
 ## What's proved
 The proofs cover the library's answers while a folder is open, and the order of its calls on files.
 That reopening gives back what was committed is only tested, and so are the driver's answers. Names
@@ -136,6 +146,8 @@ The calls on files (src/folder.stet, src/main.stet):
 - A checkpoint saves the committed records before it empties the log. The order is proved: it forces
   the new base, renames it and forces the folder, and then empties and forces the log. That the new
   base holds every record is only tested.
+- R20: A commit only opens or writes the log, and a checkpoint only starts its new base, once the check
+  for others' changes has passed. That check changes no file. What it notices is only tested.
 - Once a commit or a checkpoint has failed on a file, no more lines or bases are written until the
   folder is opened again.
 - Opening stops at any damage that it finds, and changes no file until the log has passed its last
@@ -166,6 +178,8 @@ call (`call_visit` and `call_save`).
 - R19: A second opening is refused and changes no file, and no answered commit is lost, with
   registries and tasks in one program (src/turns.tests), and with two drivers (src/sharing.tests,
   test/sharing.sh).
+- R20: A write is refused, and changes no file, after each kind of change to `base`, `log` or the
+  folder, and still works after a harmless one (src/meddling.tests, test/sharing.sh).
 - 300,000 of the longest entries in one transaction (test/large.sh).
 - The time that a block takes: 100,000 entries are assigned in one line, by their IDs and by
   `unassigned`, and packed, in a block of sixteen digits (test/blocks.sh).

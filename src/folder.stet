@@ -34,13 +34,31 @@ IoFailure is Shown {
   }
 }
 
+// An open file or folder, with its metadata as the program last found or left it. While it's open,
+// no later file can get its inode and be taken for it.
+type HeldFile { file: io.File, last_seen: unix.Metadata }
+
+fn HeldFile.new(take file: io.File) -> HeldFile {
+  HeldFile { last_seen: file_details.metadata_of(file), file }
+}
+
+// Call this after each write, or the next one will take it for someone else's.
+fn HeldFile.note_write(edit self) { @last_seen = file_details.metadata_of(@file) }
+
+// R20. Permissions and the other times are left out, since `chmod` and `cp` may change them.
+fn is_as_last_seen(found: unix.Metadata?, held: HeldFile?) -> Bool {
+  now = found else return held is none
+  was = held?.last_seen else return false
+  now.is_same_file(was) and now.size == was.size and now.modified == was.modified
+}
+
 pub unique type Folder {
   path: Path,
-  lock: io.Folder,  // Every other opening is refused until this is dropped.
-  // The base that the log goes on from. It's kept open, so that no later one can be taken for it.
-  base: io.File?,
+  lock: HeldFile,  // Every other opening is refused until this is dropped.
+  base: HeldFile?,
+  log: HeldFile?,
   // The log isn't opened for writing until it has to be, so a run that only reads creates no file.
-  log: io.File? = none,
+  is_log_writable: Bool = false,
   log_size: Size,  // Where the log's last whole line ends.
   // After a failed write, what the files hold isn't known, so nothing more is written to them.
   failure: IoFailure? = none,
@@ -80,11 +98,12 @@ pub fn open(path: Path) -> Opened {
   base = open_data_file("{path}/base") catch _ { fail IoFailure.base }
   base_state = read_base(base) catch io.Error(_) { fail IoFailure.base }
 
+  log = open_data_file("{path}/log") catch _ { fail IoFailure.log }
   var reader = LogReader.new(base_state)
-  extent = read_log(path, edit reader) catch io.Error(_) { fail IoFailure.log }
+  extent = read_log(log, edit reader) catch io.Error(_) { fail IoFailure.log }
 
   state = reader.finish()
-  var folder = Folder { path, lock, base, log_size: extent.whole_bytes }
+  var folder = Folder { path, lock, base, log, log_size: extent.whole_bytes }
   folder.tidy(is_torn: extent.torn_bytes > 0)
   Opened { folder, state, torn_bytes: extent.torn_bytes }
 }
@@ -98,35 +117,43 @@ fn make_if_absent(path: Path) {
 
 // The lock is on the folder itself, so it needs no file, holds by any path, and ends with the
 // process. `io.lock` takes the same one, but would add the clock and randomness to SPEC.md's Reach.
-fn lock_folder(path: Path) -> io.Folder {
-  folder = io.Folder.open_to_edit(path) catch _ { fail BadFolder {} }
-  match unix.FileControl.flock(folder.handle, :exclusive) {
+fn lock_folder(path: Path) -> HeldFile {
+  handle = io.Folder.open_to_edit(path).into_handle() catch _ { fail BadFolder {} }
+  folder = HeldFile.new(io.File.of(handle, path.display())) catch _ { fail BadFolder {} }
+  match unix.FileControl.flock(folder.file.handle, :exclusive) {
     :done => folder
     :failed(:busy) => fail FolderInUse {}
     :failed(_) => fail BadFolder {}
   }
 }
 
-fn read_base(base: io.File?) -> State {
-  some(file) = base else return State.empty()
+fn read_base(base: HeldFile?) -> State {
+  some(held) = base else return State.empty()
   var reader = BaseReader.new()
-  extent = read_lines(file, line => reader.add_line(line))
+  extent = read_lines(held.file, line => reader.add_line(line))
   if extent.torn_bytes > 0 { fail Damage.base }
   reader.finish()
 }
 
-fn read_log(folder: Path, edit reader: LogReader) -> Extent {
-  file = open_data_file("{folder}/log") else return Extent { whole_bytes: 0, torn_bytes: 0 }
-  read_lines(file, line => reader.add_line(line))
+fn read_log(log: HeldFile?, edit reader: LogReader) -> Extent {
+  some(held) = log else return Extent { whole_bytes: 0, torn_bytes: 0 }
+  read_lines(held.file, line => reader.add_line(line))
 }
 
 // Opens a data file to read it, or returns none if it's missing.
-fn open_data_file(path: Path) -> io.File? {
+fn open_data_file(path: Path) -> HeldFile? {
   // A file only counts as missing if nothing has its name, not even a link.
   claim if succeeds and result is none { file_details.metadata(follow: false) returned none }
 
-  if file_details.metadata(path, follow: false) is none { return none }
-  file_details.open_regular_file(path)
+  if find_data_file(path) is none { return none }
+  HeldFile.new(file_details.open_regular_file(path))
+}
+
+// Describes what a data file's name leads to, or returns none if nothing has that name.
+fn find_data_file(path: Path) -> unix.Metadata? {
+  named = try file_details.metadata(path, follow: false)
+  if named.kind is not :link { return named }
+  file_details.metadata(path, follow: true) else fail io.error(path, :missing)
 }
 
 // How many of a file's bytes come up to its last LF, and how many after it.
@@ -175,6 +202,10 @@ fn Folder.tidy(edit self, is_torn: Bool) {
 
 // Adds a commit to the log (R7).
 pub fn Folder.append(edit self, seq: Seq, net: NetChanges) {
+  // R20: No file is touched until the folder has passed its check.
+  claim before Folder.take_log(_) { Folder.check_may_write returned _ }
+  claim before io.File.write_at(_, _, _) { Folder.check_may_write returned _ }
+
   // It only succeeds once the line has been written and then forced to storage.
   claim if succeeds { io.File.sync returned _ }
   claim before io.File.sync(_) { io.File.write_at returned _ }
@@ -200,14 +231,15 @@ pub fn Folder.append(edit self, seq: Seq, net: NetChanges) {
 
   @check_may_write()
   line = formats.log_line(seq, net)
-  log = @take_log() catch _ { fail @stop_writing(:log) }
+  var log = @take_log() catch _ { fail @stop_writing(:log) }
   {
-    log.write_at(@log_size, line)
-    log.sync()
+    log.file.write_at(@log_size, line)
+    log.file.sync()
+    log.note_write()
   } catch _ {
     // `resize` wouldn't work after a failed sync. If this fails too, reopening finds the line whole
     // or torn.
-    _ = system.Disk.truncate_and_reopen(log.into_handle(), @log_size)
+    _ = system.Disk.truncate_and_reopen(log.file.handle, @log_size)
     fail @stop_writing(:log)
   }
 
@@ -217,6 +249,9 @@ pub fn Folder.append(edit self, seq: Seq, net: NetChanges) {
 
 // Saves the state as the base, and empties the log (R10).
 pub fn Folder.checkpoint(edit self, state: State) {
+  // R20: No file is touched until the folder has passed its check.
+  claim before io.create_new(_, _) { Folder.check_may_write returned _ }
+
   // The base is only replaced by a file that has been forced to storage, and the log is only
   // emptied after a rename that forces the folder.
   claim before io.rename(_, _, _) { io.File.sync returned _ }
@@ -254,33 +289,47 @@ pub fn Folder.checkpoint(edit self, state: State) {
   @cut_log_to(0) catch _ { fail @stop_writing(:log) }
 }
 
-// Fails after an earlier failure, or if someone has replaced the base or resized the log.
+// Fails after an earlier failure, or if someone else has changed the files (R20). A write could
+// then be lost on reopening, or undo what they put there.
 fn Folder.check_may_write(edit self) {
-  if @failure is some(earlier) { fail earlier }
-  if not (@has_same_base() catch _ { false }) { fail @stop_writing(:base) }
+  claim never uses files except [files.read]
 
-  log = io.stat("{@path}/log") catch _ { fail @stop_writing(:log) }
-  if (log?.size else 0) != @log_size { fail @stop_writing(:log) }
+  if @failure is some(earlier) { fail earlier }
+  if not (@is_base_intact() catch _ { false }) { fail @stop_writing(:base) }
+  if not ((@is_log_intact() and not @is_displaced()) catch _ { false }) { fail @stop_writing(:log) }
 }
 
-fn Folder.has_same_base(self) -> Bool {
-  found = io.stat("{@path}/base") else return @base is none
-  @base is some(held) and held.stat().is_same_file(found)
+fn Folder.is_base_intact(self) -> Bool { is_as_last_seen(find_data_file("{@path}/base"), @base) }
+
+fn Folder.is_log_intact(self) -> Bool {
+  found = find_data_file("{@path}/log")
+
+  // The second test catches a log that was resized during the last write.
+  is_as_last_seen(found, @log) and (found?.size else 0) == @log_size
+}
+
+// Another folder has taken this one's path. The lock keeps nobody out of that, whatever it holds.
+fn Folder.is_displaced(self) -> Bool {
+  file_details.metadata(@path, follow: true) is some(found)
+    and not found.is_same_file(@lock.last_seen)
 }
 
 fn Folder.cut_log_to(edit self, size: Size) {
-  log = @take_log()
-  log.resize(size)
-  log.sync()
+  var log = @take_log()
+  log.file.resize(size)
+  log.file.sync()
+  log.note_write()
   @log = log
   @log_size = size
 }
 
 // The caller puts the file back if all goes well.
-fn Folder.take_log(edit self) -> io.File {
-  if @log.take() is some(log) { return log }
+fn Folder.take_log(edit self) -> HeldFile {
+  if @is_log_writable and @log.take() is some(log) { return log }
   io.sync_parent(@path)  // The run that made the folder may have been killed before it did this.
-  io.open_to_write("{@path}/log")
+  log = HeldFile.new(io.open_to_write("{@path}/log"))
+  @is_log_writable = true
+  log
 }
 
 fn Folder.stop_writing(edit self, failure: IoFailure) -> IoFailure {

@@ -10,7 +10,7 @@ with Fs, Disk, FileInfo, FileControl = FakeDisk.new()
 const last_seq = 4
 
 // These are more than a whole run makes, which a test below checks.
-const call_limit = 85
+const call_limit = 90
 const change_limit = 35
 
 // Commit `seq` swaps the numbers of entries 1 and 2. Its line in the log is as long as no other's.
