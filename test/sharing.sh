@@ -147,3 +147,21 @@ for write in commit checkpoint; do
     expect d list 'BIO-1 1,end 1'
   done
 done
+
+start_case 'neither of two hard-linked folders can be written, until they are parted'
+expect d "$(commit_of 1)" 'ok,ok,ok 1'
+cp -al d copy
+expect copy checkpoint 'io log,exit 4'
+expect d "$(commit_of 2)" 'ok,ok,io log,exit 4'
+for folder in d copy; do
+  check "$(ls -A $folder)" log
+  expect $folder dump 'entry 1 BIO-1 Moss,end 1'
+done
+rm -r copy
+expect d "$(commit_of 2)" 'ok,ok,ok 2'
+
+# This is README.md's way to keep both.
+cp -al d copy
+(cd copy && cp -p log log.own && sync log.own && mv log.own log)
+expect copy "$(commit_of 3; echo checkpoint)" 'ok,ok,ok 3,ok'
+expect d "$(commit_of 4; echo list)" 'ok,ok,ok 3,BIO-1 1,BIO-2 2,BIO-4 4,end 3'
