@@ -115,6 +115,34 @@ test "a write is refused in a folder that has taken the place of the locked one"
   expect_refusal(registry, if is_copied and io.exists("d/base") { :base } else { :log })
 }
 
+test "no write changes a hard-linked copy, and only a shared log stops one" {
+  var registry = each_open_registry()
+  if io.exists("d/log") and each(false, true) {
+    io.rename("d/log", "d/target")
+    file_details.make_symlink("target", "d/log")
+  }
+
+  io.make_folders("twin")
+  for entry in io.list("d") {
+    if entry.stat.kind is :file and each(true, false) {
+      file_details.make_hard_link("d/{entry.name}", "twin/{entry.name}")
+    }
+  }
+
+  if each(false, true) {
+    shown = registry.list()
+    registry.close()
+    registry = Registry.open("d")
+    expect registry.list() == shown
+  }
+
+  names = io.list_names("twin")
+  before = names.map(name => io.read("twin/{name}"))
+  is_log_shared = names.has("log") or names.has("target")
+  if is_log_shared { expect_refusal(registry, :log) } else { expect_to_write(registry) }
+  expect names.map(name => io.read("twin/{name}")) == before
+}
+
 type Harmless = copied | made_private | moved_and_put_back
 
 test "a write is kept after what leaves the files as they were" {
