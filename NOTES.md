@@ -50,6 +50,8 @@ None.
 - If another folder has taken the open one's path, a checkpoint or a commit of a change fails, even if
   both are empty or the files were moved across, since the lock isn't on it. It's `io log`, unless R20
   makes it `io base`.
+- Opening cuts a torn write from `log` even if it has other hard links, since no folder that shares it
+  would keep those bytes. A `base` with other hard links is no obstacle to writing.
 - A last log line that a power cut tore in the middle is damage if its LF reached the disk, though its
   commit was never answered. The folder won't open until that line is removed by hand.
 - If a failed sync isn't cut back, a later power cut can lose that line and the answered commits after

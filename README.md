@@ -82,6 +82,14 @@ That check has a limit. Other changes can go unnoticed, such as an edit that kee
 either puts its time back or falls in the same tick of the disk's clock. So can any change that's made
 during the write. Reads, and a commit that changes nothing, answer from memory and make no check.
 
+## Hard-linked copies
+A copy that's made with hard links, as by `cp -al`, shares its `log` with the original. Both folders can
+be read, but in either one a checkpoint or a commit of a change fails with `io log`. To write again,
+remove the other copy. Or keep both, and give one a log of its own, by running this in it while it's
+closed:
+
+    cp -p log log.own && sync log.own && mv log.own log
+
 ## What's proved
 The proofs cover the library's answers while a folder is open, and the order of its calls on files.
 That reopening gives back what was committed is only tested, and so are the driver's answers. Names
@@ -180,6 +188,7 @@ call (`call_visit` and `call_save`).
   test/sharing.sh).
 - R20: A write is refused, and changes no file, after each kind of change to `base`, `log` or the
   folder, and still works after a harmless one (src/meddling.tests, test/sharing.sh).
+- R21: No commit or checkpoint changes a hard-linked copy (the same two files).
 - 300,000 of the longest entries in one transaction (test/large.sh).
 - The time that a block takes: 100,000 entries are assigned in one line, by their IDs and by
   `unassigned`, and packed, in a block of sixteen digits (test/blocks.sh).

@@ -289,23 +289,26 @@ pub fn Folder.checkpoint(edit self, state: State) {
   @cut_log_to(0) catch _ { fail @stop_writing(:log) }
 }
 
-// Fails after an earlier failure, or if someone else has changed the files (R20). A write could
-// then be lost on reopening, or undo what they put there.
+// Fails after an earlier failure, or if someone else has changed or linked the files (R20, R21). A
+// write could then be lost on reopening, or undo commits that aren't this program's.
 fn Folder.check_may_write(edit self) {
   claim never uses files except [files.read]
 
   if @failure is some(earlier) { fail earlier }
-  if not (@is_base_intact() catch _ { false }) { fail @stop_writing(:base) }
-  if not ((@is_log_intact() and not @is_displaced()) catch _ { false }) { fail @stop_writing(:log) }
+  if not (@has_own_base() catch _ { false }) { fail @stop_writing(:base) }
+  if not (@has_own_log() catch _ { false }) { fail @stop_writing(:log) }
 }
 
-fn Folder.is_base_intact(self) -> Bool { is_as_last_seen(find_data_file("{@path}/base"), @base) }
+fn Folder.has_own_base(self) -> Bool { is_as_last_seen(find_data_file("{@path}/base"), @base) }
 
-fn Folder.is_log_intact(self) -> Bool {
+fn Folder.has_own_log(self) -> Bool {
   found = find_data_file("{@path}/log")
 
-  // The second test catches a log that was resized during the last write.
-  is_as_last_seen(found, @log) and (found?.size else 0) == @log_size
+  // Unlike the base, the log is written in place, so a write would show under its other names.
+  if found is some(log) and log.links > 1 { return false }
+
+  // The test of the size catches a log that was resized during the last write.
+  is_as_last_seen(found, @log) and (found?.size else 0) == @log_size and not @is_displaced()
 }
 
 // Another folder has taken this one's path. The lock keeps nobody out of that, whatever it holds.

@@ -63,6 +63,13 @@ test "opening drops a torn write and an unfinished checkpoint" {
   expect Fs.files.keys() == ["d/log"] and Fs.files["d/log"] == line(1).bytes
 }
 
+test "a log with two names still has its torn write dropped, and nothing else" {
+  Fs.write_file("d/log", line(1) + "torn")
+  file_details.make_hard_link("d/log", "twin")
+  expect open("d").state.records.keys() == [1]
+  expect io.read_text("twin") == line(1)
+}
+
 test "damage leaves every file as it was" {
   Fs.write_file("d/log", line(1) + line(3) + "torn")
   Fs.write_file("d/base.new", "B")
