@@ -131,12 +131,14 @@ release 0
 expect d list 'BIO-1 1,BIO-2 2,BIO-3 3,end 3'
 
 for write in commit checkpoint; do
-  start_case "a $write after the emptied log is moved aside"
-  hold d
-  ask "$(commit_of 1; echo checkpoint)" 'ok,ok,ok 1,ok'
-  mv d/log d/log.1
-  refuse $write log
-  expect d list 'BIO-1 1,end 1'
+  for change in 'mv d/log d/log.1' 'rm d/log'; do
+    start_case "a $write after a checkpoint and $change"
+    hold d
+    ask "$(commit_of 1; echo checkpoint)" 'ok,ok,ok 1,ok'
+    eval "$change"
+    refuse $write log
+    expect d list 'BIO-1 1,end 1'
+  done
 
   for change in 'mv d/log d/log.1; cp -p d/log.1 d/log' 'mv d copy; cp -a copy d'; do
     start_case "a $write after $change"
