@@ -39,7 +39,7 @@ None.
 - The driver has no options, so `--help` names a folder.
 - `log` or `base` is only missing if nothing has its name. It may be a link to a file in the folder.
   Anything else that isn't a file gives `io FILE`, such as a pipe or a link to nothing. So does a
-  link that leads out of the folder, but after a line from the runtime that says why.
+  link that leads out of the folder.
 - In the files, a number in lower case is damage, and so are changes that aren't in strictly
   ascending order of ID, even in a line that's skipped. An empty `base` is damage.
 - An applied log line that puts a record as it already was isn't damage, and it takes its SEQ.

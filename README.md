@@ -90,6 +90,17 @@ closed:
 
     cp -p log log.own && sync log.own && mv log.own log
 
+## Extra lines on standard error
+A failure that ends the driver writes one line, such as `io log`. Stet's runtime can write one of these
+first, and the program can't prevent that. The last three can also come in a run that succeeds.
+- "Limits: denied ...", if a symbolic link leads `log` or `base` out of the folder.
+- "a file that was synced has been removed or replaced ...", if that happens during a write.
+- "The system's limit on open files has been reached ...", if it has.
+- "A file failed to close as it was dropped ...", if the system fails a `close` that Stet's library
+  makes by itself. Despite its words, every answered commit has been forced to storage.
+- "A saved file has fewer permissions or fewer attributes ...", if a checkpoint can't give the new
+  `base` all of the old one's.
+
 ## What's proved
 The proofs cover the library's answers while a folder is open, and the order of its calls on files.
 That reopening gives back what was committed is only tested, and so are the driver's answers. Names
@@ -189,6 +200,8 @@ call (`call_visit` and `call_save`).
 - R20: A write is refused, and changes no file, after each kind of change to `base`, `log` or the
   folder, and still works after a harmless one (src/meddling.tests, test/sharing.sh).
 - R21: No commit or checkpoint changes a hard-linked copy (the same two files).
+- A failed open, lock, write, sync, cut, rename or removal writes at most the driver's one line
+  (test/errors.sh, which needs strace).
 - 300,000 of the longest entries in one transaction (test/large.sh).
 - The time that a block takes: 100,000 entries are assigned in one line, by their IDs and by
   `unassigned`, and packed, in a block of sixteen digits (test/blocks.sh).

@@ -36,10 +36,14 @@ IoFailure is Shown {
 
 // An open file or folder, with its metadata as the program last found or left it. While it's open,
 // no later file can get its inode and be taken for it.
-type HeldFile { file: io.File, last_seen: unix.Metadata }
+//
+// A close fails after a failed sync, and the runtime would print a warning if it made that close
+// itself. The cleanup ignores the result, since no write counts until it has been forced.
+unique type HeldFile { file: io.File, id: system.FileId, last_seen: unix.Metadata }
+  cleanup system.Disk.close(id)
 
 fn HeldFile.new(take file: io.File) -> HeldFile {
-  HeldFile { last_seen: file_details.metadata_of(file), file }
+  HeldFile { id: file.handle.id(), last_seen: file_details.metadata_of(file), file }
 }
 
 // Call this after each write, or the next one will take it for someone else's.
@@ -175,7 +179,7 @@ fn read_lines(file: io.File, add_line: fn([u8]) fails Damage) -> Extent {
 
 // Settles what a kill left unfinished.
 fn Folder.tidy(edit self, is_torn: Bool) {
-  claim if succeeds { io.sync returned _ or io.File.sync returned _ }
+  claim if succeeds { old @log is none or io.File.sync returned _ }
 
   // R12: It only cuts a log that's torn, and only at its recorded end.
   claim before io.File.resize(_, size) { is_torn and size == old @log_size }
@@ -187,7 +191,7 @@ fn Folder.tidy(edit self, is_torn: Bool) {
   // cut mustn't take it away. Even an empty log is forced: if a power cut undid a checkpoint's
   // emptying of it, the next line would lie on top of the old ones.
   {
-    if is_torn { @cut_log_to(@log_size) } else { io.sync("{@path}/log") }
+    if is_torn { @cut_log_to(@log_size) } else if @log is some(log) { log.file.sync() }
   } catch _ {
     fail IoFailure.log
   }
@@ -277,9 +281,9 @@ pub fn Folder.checkpoint(edit self, state: State) {
   base: Path = "{@path}/base"
   new_base: Path = "{@path}/base.new"
   {
-    file = io.create_new(new_base, replacing: base)
-    formats.write_base(state, piece => file.add(piece))
-    file.sync()
+    draft = HeldFile.new(io.create_new(new_base, replacing: base))
+    formats.write_base(state, piece => draft.file.add(piece))
+    draft.file.sync()
   } catch _ {
     fail @stop_writing(:new_base)
   }

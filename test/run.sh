@@ -48,7 +48,7 @@ for name in log base; do
     rm -r odd
   done
 
-  # The runtime first says, in one line, why it refused the link (NOTES.md).
+  # The runtime first says, in one line, why it refused the link (README.md).
   for target in ../outside ../nowhere /dev/null; do
     mkdir odd
     ln -s $target odd/$name
