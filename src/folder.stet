@@ -122,6 +122,9 @@ fn make_if_absent(path: Path) {
 // The lock is on the folder itself, so it needs no file, holds by any path, and ends with the
 // process. `io.lock` takes the same one, but would add the clock and randomness to SPEC.md's Reach.
 fn lock_folder(path: Path) -> HeldFile {
+  // R19: Locking makes and changes no file.
+  claim never uses files except [files.read, io.Folder.open_to_edit, unix.FileControl.flock]
+
   handle = io.Folder.open_to_edit(path).into_handle() catch _ { fail BadFolder {} }
   folder = HeldFile.new(io.File.of(handle, path.display())) catch _ { fail BadFolder {} }
   match unix.FileControl.flock(folder.file.handle, :exclusive) {
