@@ -65,9 +65,9 @@ and exits 5, and `Registry.open` fails with `FolderInUse`, from src/folder.stet.
 once its `Registry` is closed or dropped, or its process ends. So close it before you open it again,
 as you have to after an `IoFailure`:
 
-    pub fn reopen(take fair: Registry, folder: Path) -> Registry {
+    pub fn reopen(take fair: Registry, path: Path) -> Registry {
       fair.close()
-      Registry.open(folder)
+      Registry.open(path)
     }
 
 On a network disk (NFS or SMB), the lock may only keep out programs on the same machine.

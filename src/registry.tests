@@ -91,6 +91,22 @@ test "a folder can be opened again once it's closed, which drops an open transac
   expect Registry.open("d").find("BIO-1") == [1]
 }
 
+// This is README.md's example.
+fn reopen(take fair: Registry, path: Path) -> Registry {
+  fair.close()
+  Registry.open(path)
+}
+
+test "a registry whose write has failed can write again once it's reopened" {
+  var registry = with_moss_and_fern()
+  Fs.failing_syncs = 1
+  expect registry.checkpoint() fails IoFailure.new_base
+
+  registry = reopen(registry, "d")
+  registry.checkpoint()
+  expect registry.list().size == 2 and Fs.files["d/log"].is_empty()
+}
+
 fn biology(last: Number) -> Block { Block.between("BIO-1", last) else panic("it's a good block") }
 
 test "an assign that's refused, or has no IDs, changes nothing" {
