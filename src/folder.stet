@@ -246,7 +246,8 @@ pub fn Folder.append(edit self, seq: Seq, net: NetChanges) {
   } catch _ {
     // `resize` wouldn't work after a failed sync. If this fails too, reopening finds the line whole
     // or torn.
-    _ = system.Disk.truncate_and_reopen(log.file.handle, @log_size)
+    cut = system.Disk.truncate_and_reopen(log.file.handle, @log_size)
+    if cut is :ok(reopened) { _ = system.Disk.close(reopened) }
     fail @stop_writing(:log)
   }
 
