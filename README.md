@@ -218,6 +218,8 @@ The spec promises to survive kills. Power cuts are survived too, but for two kno
 - Forcing the log fails, the line isn't cut back, and later the power fails. The cut may have failed
   too, or the program that wrote the line may have been killed first. The line reads back like a
   saved one until then, so it and the lines after it may be lost, though those were answered `ok`.
+  To avoid that, take a checkpoint as soon as you've reopened the folder after an `io log`.
 - The power fails while a commit's line is being written, and the disk keeps the line's end but not
   all of the rest. That can happen to a short line too, if it spans two sectors. By R11, opening then
   reports that line as damaged. Its commit was never answered, and the lines before it are whole.
+  The folder won't open until you remove that last line from `log` by hand.
