@@ -223,3 +223,12 @@ The spec promises to survive kills. Power cuts are survived too, but for two kno
   all of the rest. That can happen to a short line too, if it spans two sectors. By R11, opening then
   reports that line as damaged. Its commit was never answered, and the lines before it are whole.
   The folder won't open until you remove that last line from `log` by hand.
+
+## Other known limits
+- Deleting `base` just after a checkpoint gives an empty fair, with no warning.
+- A wrong bit in the log's last LF makes that commit look like a torn write, so opening drops it,
+  though it was answered `ok`.
+- If `log` or `base` is a symbolic link to `base.new`, opening deletes the data, since it takes
+  `base.new` for an unfinished checkpoint.
+- If standard input is a file, lines that are added to it during the run aren't read.
+- If opening cuts a torn write from the log and then fails on `base.new`, there's no `torn:` line.
