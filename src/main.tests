@@ -14,7 +14,9 @@ fn expect_answers(steps: [(Text, Text)], stderr: Str = "") {
   expect run_command("d", input: input) == CommandResult { stdout, stderr }
 }
 
-test "the given examples that share a folder" {
+// ## Transactions, commits and the index (R4 to R9)
+
+test "a swap and a deletion outlast their runs, but a refused or unfinished transaction doesn't" {
   with_files([], () => {
     expect_answers([
       ("begin\nput 1 bio-1 Moss\nput 2 BIO-2 Fern\ncommit", "ok\nok\nok\nok 1"),
@@ -46,14 +48,25 @@ test "the given examples that share a folder" {
   })
 }
 
-test "the given example of the least duplicate" {
+test "a refused commit names the least shared number and its two lowest holders" {
   with_files([], () => expect_answers([
     ("begin\nput 9 B x\nput 7 B x\nput 8 B x\nput 1 C x\nput 2 C x", "ok\nok\nok\nok\nok\nok"),
     ("commit\ndump", "error duplicate B 7 8\nend 0"),
   ]))
 }
 
-test "the given example of ranges" {
+test "after the last SEQ, a commit is full and its transaction stays open" {
+  with_files([("d/base", "B\t999999999999999998\t0\nZ\t9adb13a9\n")], () => {
+    expect_answers([("begin\nput 1 A x\ncommit", "ok\nok\nok 999999999999999999")])
+    expect_answers([
+      ("begin\nput 2 B x\ncommit\nget 2", "ok\nok\nerror full\nentry 2 B x"),
+      ("del 2\ncommit", "ok\nok 999999999999999999"),
+      ("begin\nput 2 A x\ncommit", "ok\nok\nerror duplicate A 1 2"),
+    ])
+  })
+}
+
+test "list and range go in byte order, and a range has both its ends" {
   with_files([], () => expect_answers([
     ("begin\nput 1 AB x\nput 2 A1 x\nput 3 A-1 x\nput 4 A x", "ok\nok\nok\nok\nok"),
     ("range a-1 A1", "A-1 3\nA1 2\nend 2"),
@@ -63,7 +76,29 @@ test "the given example of ranges" {
   ]))
 }
 
-test "the given example of errors" {
+test "unassigned shows the working entries that have no number, by ID" {
+  with_files([], () => expect_answers([
+    ("unassigned\nunassigned x", "end 0\nerror extra"),
+    ("begin\nput 10 - Moss\nput 9 - Fern\nput 2 A Salt\ncommit", "ok\nok\nok\nok\nok 1"),
+    ("begin\nput 2 - Salt\nput 9 B Fern", "ok\nok\nok"),
+    ("unassigned", "entry 2 - Salt\nentry 10 - Moss\nend 2"),
+    ("abort\nunassigned", "ok\nentry 9 - Fern\nentry 10 - Moss\nend 2"),
+  ]))
+}
+
+// ## Reading lines, and the errors that they can get
+
+test "each answer comes before the next line is read" {
+  with_files([], () => {
+    process = start_command("d")
+    process.type_text("begin\n")
+    expect becomes_true(1s, () => process.stdout() == "ok\n")
+    process.close_input()
+    expect process.wait_for_exit(1s) == 0
+  })
+}
+
+test "a line that's malformed or out of turn gets its error, and changes nothing" {
   with_files([], () => expect_answers([
     ("put 1 A x", "error no-transaction"),
     ("begin", "ok"),
@@ -80,41 +115,6 @@ test "the given example of errors" {
     ("find -", "error bad-number"),
     ("commit", "ok 0"),
   ]))
-}
-
-test "the given examples of a torn write" {
-  with_files([("d/log", "T\t1\t1\tP\t1")], () => {
-    expect_answers(
-      [("list\nbegin\nput 1 A x\ncommit", "end 0\nok\nok\nok 1")],
-      stderr: "torn: dropped 9 bytes\n",
-    )
-
-    expect_answers([("list", "A 1\nend 1")])
-  })
-}
-
-test "the given examples of failures that end the driver, and the others" {
-  files: [(Str, [u8])] = [
-    ("d/log", "junk\n"),
-    ("file", "x"),
-    ("e/base", "junk\n"),
-    ("f/log/inside", ""),
-  ]
-
-  (arguments, exit_code, message) = each(
-    ("d", 3, "damaged log line 1"),
-    ("file", 2, "bad folder"),
-    ("", 2, "usage: missing folder"),
-    ("d e", 2, "usage: one folder only"),
-    ("no/parent", 2, "bad folder"),
-    ("e", 3, "damaged base"),
-    ("f", 4, "io log"),
-  )
-
-  with_files(files, () => {
-    expect run_command(arguments, input: "list\n")
-      == CommandResult { exit_code, stderr: "{message}\n" }
-  })
 }
 
 test "the first failure that applies is answered" {
@@ -140,50 +140,7 @@ test "bytes that aren't UTF-8 come before any other failure, and the last LF is 
   })
 }
 
-test "after the last SEQ, a commit is full and its transaction stays open" {
-  with_files([("d/base", "B\t999999999999999998\t0\nZ\t9adb13a9\n")], () => {
-    expect_answers([("begin\nput 1 A x\ncommit", "ok\nok\nok 999999999999999999")])
-    expect_answers([
-      ("begin\nput 2 B x\ncommit\nget 2", "ok\nok\nerror full\nentry 2 B x"),
-      ("del 2\ncommit", "ok\nok 999999999999999999"),
-      ("begin\nput 2 A x\ncommit", "ok\nok\nerror duplicate A 1 2"),
-    ])
-  })
-}
-
-test "each answer comes before the next line is read" {
-  with_files([], () => {
-    process = start_command("d")
-    process.type_text("begin\n")
-    expect becomes_true(1s, () => process.stdout() == "ok\n")
-    process.close_input()
-    expect process.wait_for_exit(1s) == 0
-  })
-}
-
-test "a write that fails ends the driver, with no answer" {
-  (input, stdout, stderr) = each(
-    ("begin\nput 1 A x\ncommit\nlist\n", "ok\nok\n", "io log\n"),
-    ("checkpoint\nlist\n", "", "io base.new\n"),
-  )
-
-  with_files([], () => {
-    expect_answers([])
-    main_host().edit_disk(disk => { disk.free_bytes = 3 })
-    expect run_command("d", input: input) == CommandResult { exit_code: 4, stdout, stderr }
-    expect_answers([("dump", "end 0")])
-  })
-}
-
-test "unassigned shows the working entries that have no number, by ID" {
-  with_files([], () => expect_answers([
-    ("unassigned\nunassigned x", "end 0\nerror extra"),
-    ("begin\nput 10 - Moss\nput 9 - Fern\nput 2 A Salt\ncommit", "ok\nok\nok\nok\nok 1"),
-    ("begin\nput 2 - Salt\nput 9 B Fern", "ok\nok\nok"),
-    ("unassigned", "entry 2 - Salt\nentry 10 - Moss\nend 2"),
-    ("abort\nunassigned", "ok\nentry 9 - Fern\nentry 10 - Moss\nend 2"),
-  ]))
-}
+// ## Blocks: `block`, `next`, `assign` with IDs, and `pack` (R14 to R17)
 
 test "block and next go in counting order, and see the working records" {
   with_files([], () => expect_answers([
@@ -195,17 +152,25 @@ test "block and next go in counting order, and see the working records" {
   ]))
 }
 
-test "assign doesn't free a number that's shared with an entry that isn't listed" {
+test "block and pack leave out numbers that only look like the block's" {
   with_files([], () => expect_answers([
-    ("begin\nput 1 A1 a\nput 2 A1 b\nput 3 A3 c\nput 4 A3 d", "ok\nok\nok\nok\nok"),
-    ("assign A1 A3 1 3", "error no-room"),
-    ("assign A1 A3 1", "moved 1 A1 A2\nend 1"),
-    ("assign A1 A3 2 1", "end 0"),
-    ("commit", "error duplicate A3 3 4"),
+    ("begin\nput 1 BIO-8 a\nput 2 BIO-009 b\nput 3 BIO-09A c", "ok\nok\nok\nok"),
+    ("put 4 BIO-100 d\nput 5 BIO-11 e\nput 6 BIO-101 f\nput 7 BIO-07 g", "ok\nok\nok\nok"),
+    ("put 8 BIO-1-10 h", "ok"),
+    ("block BIO-08 BIO-100", "BIO-11 5\nBIO-100 4\nend 2"),
+    ("block BIO-001 BIO-999", "BIO-009 2\nBIO-100 4\nBIO-101 6\nend 3"),
+    ("block BIO-1-1 BIO-1-10", "BIO-1-10 8\nend 1"),
+    ("pack BIO-08 BIO-100", "moved 5 BIO-11 BIO-08\nmoved 4 BIO-100 BIO-09\nend 2"),
+    ("commit", "ok 1"),
+    (
+      "list",
+      "BIO-009 2\nBIO-07 7\nBIO-08 5\nBIO-09 4\n"
+        + "BIO-09A 3\nBIO-1-10 8\nBIO-101 6\nBIO-8 1\nend 8",
+    ),
   ]))
 }
 
-test "the given example of assigning, and packing after a withdrawal" {
+test "assign gives out free numbers in the order listed, and pack closes the gaps" {
   with_files([], () => {
     expect_answers([
       ("begin\nput 1 - Moss\nput 2 - Salt  crystals\nput 3 - Fern", "ok\nok\nok\nok"),
@@ -254,25 +219,17 @@ test "the given example of assigning, and packing after a withdrawal" {
   })
 }
 
-test "the given example of numbers that only look like a block's" {
+test "assign doesn't free a number that's shared with an entry that isn't listed" {
   with_files([], () => expect_answers([
-    ("begin\nput 1 BIO-8 a\nput 2 BIO-009 b\nput 3 BIO-09A c", "ok\nok\nok\nok"),
-    ("put 4 BIO-100 d\nput 5 BIO-11 e\nput 6 BIO-101 f\nput 7 BIO-07 g", "ok\nok\nok\nok"),
-    ("put 8 BIO-1-10 h", "ok"),
-    ("block BIO-08 BIO-100", "BIO-11 5\nBIO-100 4\nend 2"),
-    ("block BIO-001 BIO-999", "BIO-009 2\nBIO-100 4\nBIO-101 6\nend 3"),
-    ("block BIO-1-1 BIO-1-10", "BIO-1-10 8\nend 1"),
-    ("pack BIO-08 BIO-100", "moved 5 BIO-11 BIO-08\nmoved 4 BIO-100 BIO-09\nend 2"),
-    ("commit", "ok 1"),
-    (
-      "list",
-      "BIO-009 2\nBIO-07 7\nBIO-08 5\nBIO-09 4\n"
-        + "BIO-09A 3\nBIO-1-10 8\nBIO-101 6\nBIO-8 1\nend 8",
-    ),
+    ("begin\nput 1 A1 a\nput 2 A1 b\nput 3 A3 c\nput 4 A3 d", "ok\nok\nok\nok\nok"),
+    ("assign A1 A3 1 3", "error no-room"),
+    ("assign A1 A3 1", "moved 1 A1 A2\nend 1"),
+    ("assign A1 A3 2 1", "end 0"),
+    ("commit", "error duplicate A3 3 4"),
   ]))
 }
 
-test "the given example of shared numbers and full blocks" {
+test "assign and pack part entries that share a number, unless the block has no room" {
   with_files([], () => {
     expect_answers([
       ("begin\nput 7 101 Moss\nput 8 102 Fern\nput 9 103 Yeast", "ok\nok\nok\nok"),
@@ -304,7 +261,29 @@ test "the given example of shared numbers and full blocks" {
   })
 }
 
-test "the given example of the order of a block's errors" {
+test "each operation on a block works up to the last number of sixteen digits" {
+  with_files([], () => expect_answers([
+    ("next 0 9999999999999999", "number 0"),
+    ("begin\nput 1 9999999999999999 Last\nput 2 - Moss", "ok\nok\nok"),
+    ("put 999999999 - Fern", "ok"),
+    ("assign 9999999999999998 9999999999999999 2 999999999", "error no-room"),
+    (
+      "assign 9999999999999997 9999999999999999 999999999 2",
+      "moved 999999999 - 9999999999999997\nmoved 2 - 9999999999999998\nend 2",
+    ),
+    ("next 9999999999999997 9999999999999999", "none"),
+    (
+      "pack 0 9999999999999999",
+      "moved 999999999 9999999999999997 0\nmoved 2 9999999999999998 1\n"
+        + "moved 1 9999999999999999 2\nend 3",
+    ),
+    ("next 0000000000000000 9999999999999999", "number 0000000000000000"),
+    ("commit", "ok 1"),
+    ("block 0 9999999999999999", "0 999999999\n1 2\n2 1\nend 3"),
+  ]))
+}
+
+test "an operation on a block answers the first error that applies" {
   with_files([], () => expect_answers([
     ("unassigned x", "error extra"),
     ("next A1", "error missing"),
@@ -333,29 +312,9 @@ test "the given example of the order of a block's errors" {
   ]))
 }
 
-test "the given example of a block of sixteen digits" {
-  with_files([], () => expect_answers([
-    ("next 0 9999999999999999", "number 0"),
-    ("begin\nput 1 9999999999999999 Last\nput 2 - Moss", "ok\nok\nok"),
-    ("put 999999999 - Fern", "ok"),
-    ("assign 9999999999999998 9999999999999999 2 999999999", "error no-room"),
-    (
-      "assign 9999999999999997 9999999999999999 999999999 2",
-      "moved 999999999 - 9999999999999997\nmoved 2 - 9999999999999998\nend 2",
-    ),
-    ("next 9999999999999997 9999999999999999", "none"),
-    (
-      "pack 0 9999999999999999",
-      "moved 999999999 9999999999999997 0\nmoved 2 9999999999999998 1\n"
-        + "moved 1 9999999999999999 2\nend 3",
-    ),
-    ("next 0000000000000000 9999999999999999", "number 0000000000000000"),
-    ("commit", "ok 1"),
-    ("block 0 9999999999999999", "0 999999999\n1 2\n2 1\nend 3"),
-  ]))
-}
+// ## `assign FIRST LAST unassigned` (R18)
 
-test "the given examples of numbering all the waiting entries" {
+test "all the working entries without a number get one, by ascending ID" {
   with_files([], () => {
     expect_answers([
       ("begin\nput 30 - Moss\nput 4 - Salt  crystals\nput 12 - Fern", "ok\nok\nok\nok"),
@@ -385,7 +344,7 @@ test "the given examples of numbering all the waiting entries" {
   })
 }
 
-test "the given example of a block that runs out before the waiting entries do" {
+test "no entry gets a number if the block runs out before they all have one" {
   with_files([], () => expect_answers([
     ("begin\nput 1 P-08 Lens", "ok\nok"),
     ("put 2 - Prism\nput 3 - Magnet\nput 4 - Pulley", "ok\nok\nok"),
@@ -397,7 +356,20 @@ test "the given example of a block that runs out before the waiting entries do" 
   ]))
 }
 
-test "the given example of errors in numbering the waiting entries" {
+test "a number that other entries share is no obstacle until the commit" {
+  with_files([], () => expect_answers([
+    ("begin\nput 1 CHE-1 Rust\nput 2 CHE-1 Soap", "ok\nok\nok"),
+    ("put 999999999 - Moss\nput 3 - Fern", "ok\nok"),
+    (
+      "assign 0000000000000000 9999999999999999 unassigned",
+      "moved 3 - 0000000000000000\nmoved 999999999 - 0000000000000001\nend 2",
+    ),
+    ("find CHE-1", "ids 1 2"),
+    ("commit\ndump", "error duplicate CHE-1 1 2\nend 0"),
+  ]))
+}
+
+test "the word unassigned only stands for the IDs if it's alone and in lower case" {
   with_files([], () => expect_answers([
     ("assign BIO-1 BIO-99 unassigned", "error no-transaction"),
     ("assign BIO-1 BIO-99", "error missing"),
@@ -417,20 +389,9 @@ test "the given example of errors in numbering the waiting entries" {
   ]))
 }
 
-test "the given example of numbering the waiting entries while others share a number" {
-  with_files([], () => expect_answers([
-    ("begin\nput 1 CHE-1 Rust\nput 2 CHE-1 Soap", "ok\nok\nok"),
-    ("put 999999999 - Moss\nput 3 - Fern", "ok\nok"),
-    (
-      "assign 0000000000000000 9999999999999999 unassigned",
-      "moved 3 - 0000000000000000\nmoved 999999999 - 0000000000000001\nend 2",
-    ),
-    ("find CHE-1", "ids 1 2"),
-    ("commit\ndump", "error duplicate CHE-1 1 2\nend 0"),
-  ]))
-}
+// ## The folder's files, and the failures that end the driver (R10 to R12)
 
-test "the given examples of commits between checkpoints" {
+test "commits go on from the same records and SEQ after a restart or a checkpoint" {
   with_files([], () => {
     expect_answers([
       ("begin\nput 1 A-1 Moss\nput 2 A-3 Fern", "ok\nok\nok"),
@@ -450,7 +411,26 @@ test "the given examples of commits between checkpoints" {
   })
 }
 
-test "the given examples of writing to a folder that opening has tidied" {
+test "commits go on from a base that has no log" {
+  with_files([("d/base", "B\t7\t1\nE\t1\tBIO-1\tMoss\nZ\ta373f29a\n")], () => expect_answers([
+    ("begin\nput 2 BIO-2 Fern\ncommit", "ok\nok\nok 8"),
+    ("begin\ndel 1\ncommit", "ok\nok\nok 9"),
+    ("list", "BIO-2 2\nend 1"),
+  ]))
+}
+
+test "a torn write is dropped and reported once, and work goes on" {
+  with_files([("d/log", "T\t1\t1\tP\t1")], () => {
+    expect_answers(
+      [("list\nbegin\nput 1 A x\ncommit", "end 0\nok\nok\nok 1")],
+      stderr: "torn: dropped 9 bytes\n",
+    )
+
+    expect_answers([("list", "A 1\nend 1")])
+  })
+}
+
+test "commits and checkpoints are kept after opening has tidied what a kill left" {
   files: [(Str, [u8])] = [
     ("d/base", "B\t1\t1\nE\t1\tBIO-1\tMoss\nZ\t3eaff989\n"),
     (
@@ -473,10 +453,40 @@ test "the given examples of writing to a folder that opening has tidied" {
   })
 }
 
-test "the given example of a base with no log" {
-  with_files([("d/base", "B\t7\t1\nE\t1\tBIO-1\tMoss\nZ\ta373f29a\n")], () => expect_answers([
-    ("begin\nput 2 BIO-2 Fern\ncommit", "ok\nok\nok 8"),
-    ("begin\ndel 1\ncommit", "ok\nok\nok 9"),
-    ("list", "BIO-2 2\nend 1"),
-  ]))
+test "wrong arguments, or a folder that won't open, end the driver with one line and an exit code" {
+  files: [(Str, [u8])] = [
+    ("d/log", "junk\n"),
+    ("file", "x"),
+    ("e/base", "junk\n"),
+    ("f/log/inside", ""),
+  ]
+
+  (arguments, exit_code, message) = each(
+    ("d", 3, "damaged log line 1"),
+    ("file", 2, "bad folder"),
+    ("", 2, "usage: missing folder"),
+    ("d e", 2, "usage: one folder only"),
+    ("no/parent", 2, "bad folder"),
+    ("e", 3, "damaged base"),
+    ("f", 4, "io log"),
+  )
+
+  with_files(files, () => {
+    expect run_command(arguments, input: "list\n")
+      == CommandResult { exit_code, stderr: "{message}\n" }
+  })
+}
+
+test "a write that fails ends the driver, with no answer" {
+  (input, stdout, stderr) = each(
+    ("begin\nput 1 A x\ncommit\nlist\n", "ok\nok\n", "io log\n"),
+    ("checkpoint\nlist\n", "", "io base.new\n"),
+  )
+
+  with_files([], () => {
+    expect_answers([])
+    main_host().edit_disk(disk => { disk.free_bytes = 3 })
+    expect run_command("d", input: input) == CommandResult { exit_code: 4, stdout, stderr }
+    expect_answers([("dump", "end 0")])
+  })
 }
