@@ -66,6 +66,18 @@ test "after the last SEQ, a commit is full and its transaction stays open" {
   })
 }
 
+test "assign and a checkpoint work up to the last SEQ, and the same run is then full" {
+  base = "B\t999999999999999998\t2\nE\t1\tBIO-1\tMoss\nE\t2\t-\tFern\nZ\td3e5b21d\n"
+  with_files([("d/base", base)], () => expect_answers([
+    ("begin\nassign BIO-1 BIO-9 unassigned", "ok\nmoved 2 - BIO-2\nend 1"),
+    ("commit\ncheckpoint", "ok 999999999999999999\nok"),
+    ("begin\nput 3 BIO-3 Salt\ncommit\nget 3", "ok\nok\nerror full\nentry 3 BIO-3 Salt"),
+    ("del 3\ncommit", "ok\nok 999999999999999999"),
+    ("begin\nput 3 BIO-1 Salt\ncommit", "ok\nok\nerror duplicate BIO-1 1 3"),
+    ("list", "BIO-1 1\nBIO-2 2\nend 2"),
+  ]))
+}
+
 test "list and range go in byte order, and a range has both its ends" {
   with_files([], () => expect_answers([
     ("begin\nput 1 AB x\nput 2 A1 x\nput 3 A-1 x\nput 4 A x", "ok\nok\nok\nok\nok"),
@@ -114,6 +126,20 @@ test "a line that's malformed or out of turn gets its error, and changes nothing
     ("", ""),
     ("find -", "error bad-number"),
     ("commit", "ok 0"),
+  ]))
+}
+
+test "a value past its limit is an error, and one at its limit is kept" {
+  longest_title = "é".repeat(100)
+  with_files([], () => expect_answers([
+    ("begin", "ok"),
+    ("put 1000000000 A x", "error bad-id"),
+    ("put 1 ABCDEFGHIJKLMNOPQ x", "error bad-number"),
+    ("put 1 A {longest_title}x", "error bad-title"),
+    ("put 1 A a\tb\nput 1 A Moss\r", "error bad-title\nerror bad-title"),
+    (" list\nLIST\ncommit ", "error unknown\nerror unknown\nerror extra"),
+    ("put 1 abcdefghijklmnop {longest_title}\nput 2 7--  Fern \ncommit", "ok\nok\nok 1"),
+    ("dump", "entry 1 ABCDEFGHIJKLMNOP {longest_title}\nentry 2 7--  Fern \nend 2"),
   ]))
 }
 
@@ -391,6 +417,8 @@ test "the word unassigned only stands for the IDs if it's alone and in lower cas
 
 // ## The folder's files, and the failures that end the driver (R10 to R12)
 
+const base_at_seq_7 = "B\t7\t1\nE\t1\tBIO-1\tMoss\nZ\ta373f29a\n"
+
 test "commits go on from the same records and SEQ after a restart or a checkpoint" {
   with_files([], () => {
     expect_answers([
@@ -412,10 +440,20 @@ test "commits go on from the same records and SEQ after a restart or a checkpoin
 }
 
 test "commits go on from a base that has no log" {
-  with_files([("d/base", "B\t7\t1\nE\t1\tBIO-1\tMoss\nZ\ta373f29a\n")], () => expect_answers([
+  with_files([("d/base", base_at_seq_7)], () => expect_answers([
     ("begin\nput 2 BIO-2 Fern\ncommit", "ok\nok\nok 8"),
     ("begin\ndel 1\ncommit", "ok\nok\nok 9"),
     ("list", "BIO-2 2\nend 1"),
+  ]))
+}
+
+test "log lines that the base has are skipped, and a later one takes its SEQ even with no effect" {
+  skipped = "T\t6\t1\tD\t9\t225916be\nT\t7\t2\tP\t2\tA\tx\tP\t3\tA\tx\ta7b9e668\n"
+  log = skipped + "T\t8\t1\tP\t1\tBIO-1\tMoss\ta16e34ae\n"
+  with_files([("d/base", base_at_seq_7), ("d/log", log)], () => expect_answers([
+    ("dump", "entry 1 BIO-1 Moss\nend 1"),
+    ("begin\ncommit", "ok\nok 8"),
+    ("begin\nput 2 A Fern\ncommit", "ok\nok\nok 9"),
   ]))
 }
 
@@ -459,6 +497,12 @@ test "wrong arguments, or a folder that won't open, end the driver with one line
     ("file", "x"),
     ("e/base", "junk\n"),
     ("f/log/inside", ""),
+    // The log ends below the base's SEQ.
+    ("short/base", base_at_seq_7),
+    ("short/log", "T\t5\t1\tP\t1\t-\tMoss\t4201e8f2\nT\t6\t1\tP\t1\tBIO-1\tMoss\tb8432627\n"),
+    // The base holds a number twice, and the log is damaged too.
+    ("both/base", "B\t2\t2\nE\t1\tBIO-1\tMoss\nE\t2\tBIO-1\tFern\nZ\td972cb55\n"),
+    ("both/log", "junk\n"),
   ]
 
   (arguments, exit_code, message) = each(
@@ -469,6 +513,8 @@ test "wrong arguments, or a folder that won't open, end the driver with one line
     ("no/parent", 2, "bad folder"),
     ("e", 3, "damaged base"),
     ("f", 4, "io log"),
+    ("short", 3, "damaged log line 2"),
+    ("both", 3, "damaged base"),
   )
 
   with_files(files, () => {
