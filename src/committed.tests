@@ -1,4 +1,4 @@
-fn put(id: Id, number: Number?) -> Change { Change { id, record: Record { number, title: "x" } } }
+import ./helpers { put }
 
 fn delete(id: Id) -> Change { Change { id, record: none } }
 

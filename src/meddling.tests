@@ -2,8 +2,8 @@
 import file_details
 import io
 import system { FakeDisk, FileTime }
-import ./entry { Record }
 import ./folder { IoFailure }
+import ./helpers { add_entry }
 import ./registry { Registry }
 
 with Fs, Disk, FileInfo, FileControl = FakeDisk.new()
@@ -17,9 +17,7 @@ fn write(edit registry: Registry, kind: Write) {
     :checkpoint => registry.checkpoint()
     :commit => {
       id = registry.list().size + 1
-      registry.begin()
-      registry.put(id, Record { number: "N{id}", title: "x" })
-      seq = registry.commit()
+      seq = add_entry(edit registry, id)
       expect seq == id
     }
   }

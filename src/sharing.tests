@@ -9,7 +9,7 @@ with scenarios
 fn commit_of(id: Int) -> Text { "begin\nput {id} BIO-{id} Moss\ncommit\n" }
 
 // Gives a running driver more input, and waits for its answers.
-fn expect_answers(driver: HostProcess, input: Str, answers: Str) {
+fn type_and_expect(driver: HostProcess, input: Str, answers: Str) {
   expected = driver.stdout() + answers
   driver.type_text(input)
   expect becomes_true(1s, () => driver.stdout() == expected)
@@ -20,9 +20,9 @@ const in_use = CommandResult { exit_code: 5, stderr: "folder in use\n" }
 test "a second driver is refused until the first has been killed" {
   scenarios.run(main.main, autostart: false, () => {
     first = start_command("d")
-    expect_answers(first, commit_of(1), "ok\nok\nok 1\n")
+    type_and_expect(first, commit_of(1), "ok\nok\nok 1\n")
     expect run_command("d", input: "list\n") == in_use
-    expect_answers(first, commit_of(2), "ok\nok\nok 2\n")
+    type_and_expect(first, commit_of(2), "ok\nok\nok 2\n")
 
     first.signal(:kill)
     _ = first.wait_for_exit(1s)

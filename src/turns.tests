@@ -2,19 +2,13 @@
 import file_details
 import system { FakeDisk }
 import tasks
-import ./entry { Record }
 import ./folder { FolderInUse }
+import ./helpers { add_entry }
 import ./registry { Registry }
 
 with Fs, Disk, FileInfo, FileControl = FakeDisk.new()
 
 type Turn = commit | checkpoint | let_go
-
-fn add_entry(edit registry: Registry, id: Int) -> Int {
-  registry.begin()
-  registry.put(id, Record { number: "N{id}", title: "x" })
-  registry.commit()
-}
 
 fn expect_entries_up_to(last_id: Int) {
   expect Registry.open("d").list().map(((_, id)) => id) == List.filled_by(last_id, at => at + 1)
