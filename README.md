@@ -195,8 +195,7 @@ call (`call_visit` and `call_save`).
   that's cut at every byte (src/crashes.tests). src/power.tests has a power cut at each moment after
   each single disk error or kill. test/kill.sh kills the real program.
 - R19: A second opening is refused and changes no file, and no answered commit is lost, with
-  registries and tasks in one program (src/turns.tests), and with two drivers (src/sharing.tests,
-  test/sharing.sh).
+  registries and tasks in one program, and with two drivers (src/lock.tests, test/sharing.sh).
 - R20: A write is refused, and changes no file, after each kind of change to `base`, `log` or the
   folder, and still works after a harmless one (src/meddling.tests, test/sharing.sh).
 - R21: No commit or checkpoint changes a hard-linked copy (the same two files).

@@ -18,33 +18,6 @@ test "opening makes the folder, but no file and no parent" {
   expect open("file") fails BadFolder {}
 }
 
-test "a folder that's in use is refused before it's checked or tidied" {
-  _holder = open("d")
-  Fs.write_file("d/log", each("junk\n", "torn"))
-  Fs.write_file("d/base.new", "B")
-  before = copy Fs.files
-  expect open("d") fails FolderInUse {}
-  expect Fs.files == before
-}
-
-test "a folder that the system can't lock is a bad one, and isn't tidied" {
-  Fs.write_file("d/log", "torn")
-  Fs.has_flock = false
-  expect open("d") fails BadFolder {}
-  expect Fs.files["d/log"] == "torn".bytes
-}
-
-test "a failed opening lets go of the folder, but a failed write doesn't" {
-  Fs.write_file("d/log", "junk\n")
-  expect open("d") fails Damage.log_line(1)
-
-  Fs.write_file("d/log", "")
-  var opened = open("d")
-  Fs.failing_syncs = 1
-  expect opened.folder.append(1, addition(1)) fails :log
-  expect open("d") fails FolderInUse {}
-}
-
 test "appended commits outlast a power cut" {
   var opened = open("d")
   opened.folder.append(1, addition(1))

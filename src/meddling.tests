@@ -1,4 +1,5 @@
-// Someone meddles with the files of an open folder, after each short history of its use.
+// Someone changes, copies or links the files of an open folder (R20, R21), after each short history
+// of its use.
 import file_details
 import io
 import system { FakeDisk, FileTime }

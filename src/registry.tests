@@ -80,17 +80,6 @@ test "a commit that can't be saved doesn't become current" {
   expect Registry.open("d").get(1) is not none
 }
 
-test "a folder can be opened again once it's closed, which drops an open transaction" {
-  var first = with_moss_and_fern()
-  first.begin()
-  first.delete(1)
-  expect Registry.open("d") fails folder.FolderInUse {}
-
-  first.close()
-  expect Fs.open_count() == 0
-  expect Registry.open("d").find("BIO-1") == [1]
-}
-
 // This is README.md's example.
 fn reopen(take fair: Registry, path: Path) -> Registry {
   fair.close()
