@@ -34,6 +34,12 @@ IoFailure is Shown {
   }
 }
 
+data Paths { folder: Path, log: Path, base: Path, new_base: Path }
+
+fn Paths.new(folder: Path) -> Paths {
+  Paths { folder, log: "{folder}/log", base: "{folder}/base", new_base: "{folder}/base.new" }
+}
+
 // An open file or folder, with its metadata as the program last found or left it. While it's open,
 // no later file can get its inode and be taken for it.
 //
@@ -57,7 +63,7 @@ fn is_as_last_seen(found: unix.Metadata?, held: HeldFile?) -> Bool {
 }
 
 pub unique type Folder {
-  path: Path,
+  paths: Paths,
   lock: HeldFile,  // Every other opening is refused until this is dropped.
   base: HeldFile?,
   log: HeldFile?,
@@ -99,15 +105,16 @@ pub fn open(path: Path) -> Opened {
 
   make_if_absent(path) catch _ { fail BadFolder {} }
   lock = lock_folder(path)
-  base = open_data_file("{path}/base") catch _ { fail IoFailure.base }
+  paths = Paths.new(path)
+  base = open_data_file(paths.base) catch _ { fail IoFailure.base }
   base_state = read_base(base) catch io.Error(_) { fail IoFailure.base }
 
-  log = open_data_file("{path}/log") catch _ { fail IoFailure.log }
+  log = open_data_file(paths.log) catch _ { fail IoFailure.log }
   var reader = LogReader.new(base_state)
   extent = read_log(log, edit reader) catch io.Error(_) { fail IoFailure.log }
 
   state = reader.finish()
-  var folder = Folder { path, lock, base, log, log_size: extent.whole_bytes }
+  var folder = Folder { paths, lock, base, log, log_size: extent.whole_bytes }
   folder.tidy(is_torn: extent.torn_bytes > 0)
   Opened { folder, state, torn_bytes: extent.torn_bytes }
 }
@@ -199,9 +206,8 @@ fn Folder.tidy(edit self, is_torn: Bool) {
     fail IoFailure.log
   }
 
-  new_base: Path = "{@path}/base.new"
   {
-    if io.exists(new_base) { io.remove(new_base) }
+    if io.exists(@paths.new_base) { io.remove(@paths.new_base) }
   } catch _ {
     fail IoFailure.new_base
   }
@@ -282,18 +288,17 @@ pub fn Folder.checkpoint(edit self, state: State) {
   claim if old @failure is not none { fails and io.create_new never called }
 
   @check_may_write()
-  base: Path = "{@path}/base"
-  new_base: Path = "{@path}/base.new"
   {
-    draft = HeldFile.new(io.create_new(new_base, replacing: base))
+    draft = HeldFile.new(io.create_new(@paths.new_base, replacing: @paths.base))
     formats.write_base(state, piece => draft.file.add(piece))
     draft.file.sync()
   } catch _ {
     fail @stop_writing(:new_base)
   }
 
-  io.rename(new_base, base) catch _ { fail @stop_writing(:base) }  // This forces the folder too.
-  @base = open_data_file(base) catch _ { fail @stop_writing(:base) }
+  // The rename forces the folder too.
+  io.rename(@paths.new_base, @paths.base) catch _ { fail @stop_writing(:base) }
+  @base = open_data_file(@paths.base) catch _ { fail @stop_writing(:base) }
   @cut_log_to(0) catch _ { fail @stop_writing(:log) }
 }
 
@@ -307,10 +312,10 @@ fn Folder.check_may_write(edit self) {
   if not (@has_own_log() catch _ { false }) { fail @stop_writing(:log) }
 }
 
-fn Folder.has_own_base(self) -> Bool { is_as_last_seen(find_data_file("{@path}/base"), @base) }
+fn Folder.has_own_base(self) -> Bool { is_as_last_seen(find_data_file(@paths.base), @base) }
 
 fn Folder.has_own_log(self) -> Bool {
-  found = find_data_file("{@path}/log")
+  found = find_data_file(@paths.log)
 
   // Unlike the base, the log is written in place, so a write would show under its other names.
   if found is some(log) and log.links > 1 { return false }
@@ -321,7 +326,7 @@ fn Folder.has_own_log(self) -> Bool {
 
 // Another folder has taken this one's path. The lock keeps nobody out of that, whatever it holds.
 fn Folder.is_displaced(self) -> Bool {
-  file_details.metadata(@path, follow: true) is some(found)
+  file_details.metadata(@paths.folder, follow: true) is some(found)
     and not found.is_same_file(@lock.last_seen)
 }
 
@@ -337,8 +342,10 @@ fn Folder.cut_log_to(edit self, size: Size) {
 // The caller puts the file back if all goes well.
 fn Folder.take_log(edit self) -> HeldFile {
   if @is_log_writable and @log.take() is some(log) { return log }
-  io.sync_parent(@path)  // The run that made the folder may have been killed before it did this.
-  log = HeldFile.new(io.open_to_write("{@path}/log"))
+
+  // The run that made the folder may have been killed before it did this.
+  io.sync_parent(@paths.folder)
+  log = HeldFile.new(io.open_to_write(@paths.log))
   @is_log_writable = true
   log
 }
