@@ -52,24 +52,85 @@ fn HeldFile.new(take file: io.File) -> HeldFile {
   HeldFile { id: file.handle.id(), last_seen: file_details.metadata_of(file), file }
 }
 
-// Call this after each write, or the next one will take it for someone else's.
-fn HeldFile.note_write(edit self) { @last_seen = file_details.metadata_of(@file) }
+// Forces the program's own writes to storage, and notes how they left the file, so that they aren't
+// taken for someone else's.
+fn HeldFile.force(edit self) {
+  @file.sync()
+  @last_seen = file_details.metadata_of(@file)
+}
 
-// R20. Permissions and the other times are left out, since `chmod` and `cp` may change them.
-fn is_as_last_seen(found: unix.Metadata?, held: HeldFile?) -> Bool {
-  now = found else return held is none
-  was = held?.last_seen else return false
+// R20. None stands for a missing file. Permissions and the other times are left out, since `chmod`
+// and `cp` may change them.
+fn is_unchanged(found: unix.Metadata?, last_seen: unix.Metadata?) -> Bool {
+  now = found else return last_seen is none
+  was = last_seen else return false
   now.is_same_file(was) and now.size == was.size and now.modified == was.modified
+}
+
+// The log isn't opened for writing until it has to be, so a run that only reads creates no file.
+type LogHandle = missing | read_only(HeldFile) | writable(HeldFile)
+
+fn LogHandle.held(self) -> read HeldFile? {
+  match self {
+    :missing => none
+    :read_only(held) | :writable(held) => held
+  }
+}
+
+// Returns the file to write to. The first call opens it, and creates it if it's missing.
+fn LogHandle.for_writing(edit self, paths: Paths) -> edit HeldFile fails io.Error {
+  if self is not :writable(_) {
+    // The run that made the folder may have been killed before it did this.
+    io.sync_parent(paths.folder)
+    self = :writable(HeldFile.new(io.open_to_write(paths.log)))
+  }
+
+  if edit self is :writable(held) { held } else { panic("it has just been made writable") }
+}
+
+type LogFile {
+  handle: LogHandle,
+  size: Size,  // Where the last whole line ends.
+}
+
+fn LogFile.new(take found: HeldFile?, size: Size) -> LogFile {
+  LogFile { handle: if take found is some(held) { :read_only(held) } else { :missing }, size }
+}
+
+// Adds a line and forces it to storage. After a failure, the log can't be written again.
+fn LogFile.add_line(edit self, paths: Paths, line: Str) {
+  edit held = @handle.for_writing(paths)
+  {
+    held.file.write_at(@size, line)
+    held.force()
+  } catch failure {
+    // `resize` wouldn't work after a failed sync. If this fails too, reopening finds the line whole
+    // or torn.
+    cut = system.Disk.truncate_and_reopen(held.file.handle, @size)
+    if cut is :ok(reopened) { _ = system.Disk.close(reopened) }
+    fail failure
+  }
+
+  @size += line.size
+}
+
+fn LogFile.cut_to(edit self, paths: Paths, size: Size) {
+  edit held = @handle.for_writing(paths)
+  held.file.resize(size)
+  held.force()
+  @size = size
+}
+
+// R20. The test of the size catches a log that was resized during the last write.
+fn LogFile.matches(self, found: unix.Metadata?) -> Bool {
+  is_unchanged(found, @handle.held()?.last_seen) and (found?.size else 0) == @size
 }
 
 pub unique type Folder {
   paths: Paths,
   lock: HeldFile,  // Every other opening is refused until this is dropped.
   base: HeldFile?,
-  log: HeldFile?,
-  // The log isn't opened for writing until it has to be, so a run that only reads creates no file.
-  is_log_writable: Bool = false,
-  log_size: Size,  // Where the log's last whole line ends.
+  log: LogFile,
   // After a failed write, what the files hold isn't known, so nothing more is written to them.
   failure: IoFailure? = none,
 }
@@ -114,7 +175,7 @@ pub fn open(path: Path) -> Opened {
   extent = read_log(log, edit reader) catch io.Error(_) { fail IoFailure.log }
 
   state = reader.finish()
-  var folder = Folder { paths, lock, base, log, log_size: extent.whole_bytes }
+  var folder = Folder { paths, lock, base, log: LogFile.new(log, extent.whole_bytes) }
   folder.tidy(is_torn: extent.torn_bytes > 0)
   Opened { folder, state, torn_bytes: extent.torn_bytes }
 }
@@ -189,19 +250,23 @@ fn read_lines(file: io.File, add_line: fn([u8]) fails Damage) -> Extent {
 
 // Settles what a kill left unfinished.
 fn Folder.tidy(edit self, is_torn: Bool) {
-  claim if succeeds { old @log is none or io.File.sync returned _ }
+  claim if succeeds { old @log.handle is :missing or io.File.sync returned _ }
 
   // R12: It only cuts a log that's torn, and only at its recorded end.
-  claim before io.File.resize(_, size) { is_torn and size == old @log_size }
+  claim before io.File.resize(_, size) { is_torn and size == old @log.size }
   claim if succeeds {
-    @log_size == old @log_size and (not is_torn or io.File.resize returned _)
+    @log.size == old @log.size and (not is_torn or io.File.resize returned _)
   }
 
   // A whole last line may never have been forced. It's about to be shown and built on, so a power
   // cut mustn't take it away. Even an empty log is forced: if a power cut undid a checkpoint's
   // emptying of it, the next line would lie on top of the old ones.
   {
-    if is_torn { @cut_log_to(@log_size) } else if @log is some(log) { log.file.sync() }
+    if is_torn {
+      @log.cut_to(@paths, @log.size)
+    } else if @log.handle.held() is some(held) {
+      held.file.sync()
+    }
   } catch _ {
     fail IoFailure.log
   }
@@ -216,7 +281,8 @@ fn Folder.tidy(edit self, is_torn: Bool) {
 // Adds a commit to the log (R7).
 pub fn Folder.append(edit self, seq: Seq, net: NetChanges) {
   // R20: No file is touched until the folder has passed its check.
-  claim before Folder.take_log(_) { Folder.check_may_write returned _ }
+  claim before LogFile.add_line(_, _, _) { Folder.check_may_write returned _ }
+  claim before io.open_to_write(_, _, _) { Folder.check_may_write returned _ }
   claim before io.File.write_at(_, _, _) { Folder.check_may_write returned _ }
 
   // It only succeeds once the line has been written and then forced to storage.
@@ -226,15 +292,15 @@ pub fn Folder.append(edit self, seq: Seq, net: NetChanges) {
   // It writes the commit's line once, where the last whole line ends.
   claim io.File.write_at.calls.size <= 1
   claim before io.File.write_at(_, at, bytes) {
-    at == old @log_size and bytes == formats.log_line(seq, net)
+    at == old @log.size and bytes == formats.log_line(seq, net)
   }
 
-  claim if succeeds { @log_size == old @log_size + formats.log_line(seq, net).size }
+  claim if succeeds { @log.size == old @log.size + formats.log_line(seq, net).size }
 
   // If the write or the sync fails, it tries to cut that line off, and nothing else.
   claim after io.File.write_at failed _ { system.Disk.truncate_and_reopen called }
   claim after io.File.sync failed _ { system.Disk.truncate_and_reopen called }
-  claim before system.Disk.truncate_and_reopen(_, size) { size == old @log_size }
+  claim before system.Disk.truncate_and_reopen(_, size) { size == old @log.size }
   claim io.File.resize never called
   claim if succeeds { system.Disk.truncate_and_reopen never called }
 
@@ -243,22 +309,7 @@ pub fn Folder.append(edit self, seq: Seq, net: NetChanges) {
   claim if old @failure is not none { fails and io.File.write_at never called }
 
   @check_may_write()
-  line = formats.log_line(seq, net)
-  var log = @take_log() catch _ { fail @stop_writing(:log) }
-  {
-    log.file.write_at(@log_size, line)
-    log.file.sync()
-    log.note_write()
-  } catch _ {
-    // `resize` wouldn't work after a failed sync. If this fails too, reopening finds the line whole
-    // or torn.
-    cut = system.Disk.truncate_and_reopen(log.file.handle, @log_size)
-    if cut is :ok(reopened) { _ = system.Disk.close(reopened) }
-    fail @stop_writing(:log)
-  }
-
-  @log = log
-  @log_size += line.size
+  @log.add_line(@paths, formats.log_line(seq, net)) catch _ { fail @stop_writing(:log) }
 }
 
 // Saves the state as the base, and empties the log (R10).
@@ -278,7 +329,7 @@ pub fn Folder.checkpoint(edit self, state: State) {
   }
 
   // It only succeeds once the emptied log has been forced too.
-  claim if succeeds { @log_size == 0 and io.File.resize(size: 0) returned _ }
+  claim if succeeds { @log.size == 0 and io.File.resize(size: 0) returned _ }
   claim if succeeds {
     after io.File.resize returned _ { io.File.sync returned _ }
   }
@@ -299,55 +350,34 @@ pub fn Folder.checkpoint(edit self, state: State) {
   // The rename forces the folder too.
   io.rename(@paths.new_base, @paths.base) catch _ { fail @stop_writing(:base) }
   @base = open_data_file(@paths.base) catch _ { fail @stop_writing(:base) }
-  @cut_log_to(0) catch _ { fail @stop_writing(:log) }
+  @log.cut_to(@paths, 0) catch _ { fail @stop_writing(:log) }
 }
 
-// Fails after an earlier failure, or if someone else has changed or linked the files (R20, R21). A
-// write could then be lost on reopening, or undo commits that aren't this program's.
+// Fails after an earlier failure, or if someone else has changed or linked the files (R20, R21), or
+// displaced the folder. A write could then be lost on reopening, or undo commits that aren't this
+// program's.
 fn Folder.check_may_write(edit self) {
   claim never uses files except [files.read]
 
   if @failure is some(earlier) { fail earlier }
-  if not (@has_own_base() catch _ { false }) { fail @stop_writing(:base) }
-  if not (@has_own_log() catch _ { false }) { fail @stop_writing(:log) }
-}
 
-fn Folder.has_own_base(self) -> Bool { is_as_last_seen(find_data_file(@paths.base), @base) }
+  base = find_data_file(@paths.base) catch _ { fail @stop_writing(:base) }
+  if not is_unchanged(base, @base?.last_seen) { fail @stop_writing(:base) }
 
-fn Folder.has_own_log(self) -> Bool {
-  found = find_data_file(@paths.log)
+  log = find_data_file(@paths.log) catch _ { fail @stop_writing(:log) }
+  if not @log.matches(log) { fail @stop_writing(:log) }
 
-  // Unlike the base, the log is written in place, so a write would show under its other names.
-  if found is some(log) and log.links > 1 { return false }
+  // R21: Unlike the base, the log is written in place, so a write would show under its other names.
+  if log is some(found) and found.links > 1 { fail @stop_writing(:log) }
 
-  // The test of the size catches a log that was resized during the last write.
-  is_as_last_seen(found, @log) and (found?.size else 0) == @log_size and not @is_displaced()
+  is_displaced = @is_displaced() catch _ { fail @stop_writing(:log) }
+  if is_displaced { fail @stop_writing(:log) }
 }
 
 // Another folder has taken this one's path. The lock keeps nobody out of that, whatever it holds.
 fn Folder.is_displaced(self) -> Bool {
   file_details.metadata(@paths.folder, follow: true) is some(found)
     and not found.is_same_file(@lock.last_seen)
-}
-
-fn Folder.cut_log_to(edit self, size: Size) {
-  var log = @take_log()
-  log.file.resize(size)
-  log.file.sync()
-  log.note_write()
-  @log = log
-  @log_size = size
-}
-
-// The caller puts the file back if all goes well.
-fn Folder.take_log(edit self) -> HeldFile {
-  if @is_log_writable and @log.take() is some(log) { return log }
-
-  // The run that made the folder may have been killed before it did this.
-  io.sync_parent(@paths.folder)
-  log = HeldFile.new(io.open_to_write(@paths.log))
-  @is_log_writable = true
-  log
 }
 
 fn Folder.stop_writing(edit self, failure: IoFailure) -> IoFailure {
