@@ -25,6 +25,9 @@ table Command | argument_count: Int | needs_transaction: Bool {
   pack        | 2                   | true
 }
 
+// R18: In `assign`, this stands for the IDs of all the unassigned entries.
+const all_unassigned_word = "unassigned"
+
 // What can be wrong with a line itself.
 table Mistake | word: Str {
   bad_text    | "bad-text"
@@ -38,11 +41,11 @@ table Mistake | word: Str {
 }
 
 // Carries out a line, which has no LF, and passes each line of its answer to `print`.
-pub fn answer(edit library: Registry, line: [u8], print: fn([u8]) fails io.Error) {
+pub fn answer(edit registry: Registry, line: [u8], print: fn([u8]) fails io.Error) {
   if line.is_empty() { return }
   {
     (command, arguments) = split_command(line)
-    perform(edit library, command, arguments, print)
+    perform(edit registry, command, arguments, print)
   } catch failure {
     match failure {
       Mistake(mistake) => print("error {mistake.word}\n")
@@ -74,54 +77,57 @@ fn split_command(line: [u8]) -> (Command, List<Str>) {
 }
 
 fn perform(
-  edit library: Registry,
+  edit registry: Registry,
   command: Command,
   arguments: [Str],
   print: fn([u8]) fails io.Error,
 ) {
-  // The library checks this too, but it has to be answered ahead of a malformed argument.
-  if command.needs_transaction and not library.is_in_transaction { fail Refusal.no_transaction }
+  // The registry checks this too, but it has to be answered ahead of a malformed argument.
+  if command.needs_transaction and not registry.is_in_transaction { fail Refusal.no_transaction }
 
   match command {
-    :begin => library.begin()
-    :put => library.put(read_id(arguments[0]), read_record(arguments[1], arguments[2]))
-    :del => library.delete(read_id(arguments[0]))
-    :abort => library.abort()
-    :checkpoint => library.checkpoint()
-    :commit => return print("ok {library.commit()}\n")
+    :begin => registry.begin()
+    :put => registry.put(read_id(arguments[0]), read_record(arguments[1], arguments[2]))
+    :del => registry.delete(read_id(arguments[0]))
+    :abort => registry.abort()
+    :checkpoint => registry.checkpoint()
+    :commit => return print("ok {registry.commit()}\n")
     :get => {
       id = read_id(arguments[0])
-      return print(if library.get(id) is some(record) { entry_line(id, record) } else { "none\n" })
+      return print(if registry.get(id) is some(record) { entry_line(id, record) } else { "none\n" })
     }
-    :find => return print(holders_line(library.find(read_number(arguments[0]))))
-    :list => return print_pairs(library.list(), print)
+    :find => return print(holders_line(registry.find(read_number(arguments[0]))))
+    :list => return print_pairs(registry.list(), print)
     :range => {
-      return print_pairs(library.range(read_number(arguments[0]), read_number(arguments[1])), print)
+      return print_pairs(
+        registry.range(read_number(arguments[0]), read_number(arguments[1])),
+        print,
+      )
     }
     :dump => {
-      count = library.dump((id, record) => print(entry_line(id, record)))
+      count = registry.dump((id, record) => print(entry_line(id, record)))
       return print("end {count}\n")
     }
     :unassigned => {
-      count = library.unassigned((id, record) => print(entry_line(id, record)))
+      count = registry.unassigned((id, record) => print(entry_line(id, record)))
       return print("end {count}\n")
     }
-    :block => return print_pairs(library.block(read_block(arguments[0], arguments[1])), print)
+    :block => return print_pairs(registry.block(read_block(arguments[0], arguments[1])), print)
     :next => {
-      free = library.next(read_block(arguments[0], arguments[1]))
+      free = registry.next(read_block(arguments[0], arguments[1]))
       return print(if free is some(number) { "number {number}\n" } else { "none\n" })
     }
     :assign => {
       numbers = read_block(arguments[0], arguments[1])
-      moves = if arguments[2] == "unassigned" {
-        library.assign_unassigned(numbers)
+      moves = if arguments[2] == all_unassigned_word {
+        registry.assign_unassigned(numbers)
       } else {
-        library.assign(numbers, read_ids(arguments[2]))
+        registry.assign(numbers, read_ids(arguments[2]))
       }
 
       return print_moves(moves, print)
     }
-    :pack => return print_moves(library.pack(read_block(arguments[0], arguments[1])), print)
+    :pack => return print_moves(registry.pack(read_block(arguments[0], arguments[1])), print)
   }
 
   print("ok\n")
@@ -138,7 +144,12 @@ fn read_block(first: Str, last: Str) -> Block {
 }
 
 fn read_record(number_word: Str, title: Str) -> Record {
-  number: Number? = if number_word == entry.unassigned { none } else { read_number(number_word) }
+  number: Number? = if number_word == entry.no_number_text {
+    none
+  } else {
+    read_number(number_word)
+  }
+
   Record { number, title: entry.parse_title(title) else fail Mistake.bad_title }
 }
 
@@ -157,7 +168,7 @@ fn print_pairs(pairs: [Pair], print: fn([u8]) fails io.Error) {
 
 fn print_moves(moves: [Move], print: fn([u8]) fails io.Error) {
   for move in moves {
-    print("moved {move.id} {move.from else entry.unassigned} {move.to}\n")
+    print("moved {move.id} {move.from else entry.no_number_text} {move.to}\n")
   }
 
   print("end {moves.size}\n")

@@ -6,7 +6,7 @@ const max_number_bytes = 16
 const max_title_bytes = 200
 
 // What stands in place of the number of an entry that has none.
-pub const unassigned = "-"
+pub const no_number_text = "-"
 
 pub type Id = Int where 1 <= it <= max_id
 
@@ -51,5 +51,5 @@ pub fn parse_title(text: Str) -> Title? { Title.of(text) }
 
 // The number as answers and files show it.
 pub fn Record.number_text(self) -> Str {
-  if @number is some(number) { number } else { unassigned }
+  if @number is some(number) { number } else { no_number_text }
 }

@@ -20,7 +20,7 @@ fn entry_fields(id: Id, record: Record) -> Text { "{id}\t{record.number_text()}\
 
 // Unlike a person's number, a saved one has to be in capitals already.
 fn parse_record(number: Str, title: Str) -> Record? {
-  assigned: Number? = if number == entry.unassigned { none } else { try Number.of(number) }
+  assigned: Number? = if number == entry.no_number_text { none } else { try Number.of(number) }
   Record { number: assigned, title: try parse_title(title) }
 }
 

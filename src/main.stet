@@ -12,13 +12,13 @@ import ./registry { Registry }
 claim never uses files except [files.read, Registry.open, Registry.commit, Registry.checkpoint]
 
 fn run(path: Path) {
-  var library = Registry.open(path)
-  if library.torn_bytes > 0 { Log.line("torn: dropped {library.torn_bytes} bytes") }
+  var registry = Registry.open(path)
+  if registry.torn_bytes > 0 { Log.line("torn: dropped {registry.torn_bytes} bytes") }
 
   var input = io.stdin()
   while input.read_until('\n') is some(line) {
     // This flushes the answer before the next line is read.
-    io.with_stdout(print => driver.answer(edit library, line, print))
+    io.with_stdout(print => driver.answer(edit registry, line, print))
   }
 }
 

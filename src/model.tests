@@ -244,7 +244,7 @@ fn assigned(rows: [Row], ends: Ends, ids: [Int]) -> List<Row> {
 
 // R18: The first takes what `next` gives, and each other the number after the one before, stepping
 // over any that's held.
-fn with_waiting_numbered(rows: [Row], ends: Ends) -> List<Row> {
+fn with_unassigned_numbered(rows: [Row], ends: Ends) -> List<Row> {
   var now = copy rows, next = ends.earliest_free(rows)
   for row in rows.filter(row => row.number == "-") {
     number = next else fail Wrong { word: "no-room" }
@@ -336,7 +336,7 @@ fn Model.perform(edit self, line: [u8]) -> Text {
     "assign" => {
       ends = as_block(words[1], words[2])
       if words[3..] is ["unassigned"] {
-        return @report_moves(rows, with_waiting_numbered(rows, ends))
+        return @report_moves(rows, with_unassigned_numbered(rows, ends))
       }
 
       return @report_moves(rows, assigned(rows, ends, words[3..].map(word => as_id(word))))

@@ -6,11 +6,6 @@ pub data Move { id: Id, from: Number?, to: Number }
 
 pub spec fn Registry.number_of(self, id: Id) -> Number? { @get(id)?.number }
 
-// The entry exists, and has no number.
-pub spec fn Registry.is_waiting(self, id: Id) -> Bool {
-  @get(id) is some(record) and record.number is none
-}
-
 // The place of the entry's number in the block, or -1 if it has none there.
 pub spec fn Registry.place_in(self, block: Block, id: Id) -> Int {
   if @number_of(id) is some(number) { block.place(number) } else { -1 }
@@ -193,38 +188,38 @@ pub fn Registry.assign(edit self, block: Block, ids: [Id]) -> List<Move> {
 // has to step over a number that's held.
 pub fn Registry.assign_unassigned(edit self, block: Block) -> List<Move> {
   spec was = old self
-  spec waiting = was.unassigned_ids()
+  spec ids = was.unassigned_ids()
 
   claim if not was.is_in_transaction {
     fails Refusal.no_transaction
-  } else if waiting.is_empty() {
+  } else if ids.is_empty() {
     succeeds and result.is_empty()
   } else {
     succeeds or fails Refusal.no_room
   }
 
-  // There's only no room if fewer numbers are free than entries are waiting.
+  // There's only no room if fewer numbers are free than entries are unassigned.
   claim if fails Refusal.no_room {
     every numbers: List<Number> {
       if are_distinct(numbers)
           and every number in numbers { block.has(number) and was.is_free(number, []) } {
-        numbers.size < waiting.size
+        numbers.size < ids.size
       }
     }
   }
 
   claim if fails { identical(self, was) }
 
-  // No entry is left waiting, one that had a number keeps it, and no title changes.
+  // No entry is left unassigned, one that had a number keeps it, and no title changes.
   claim if succeeds {
     every id: Id {
-      not @is_waiting(id)
-        and (was.is_waiting(id) or @get(id) == was.get(id))
+      not @is_unassigned(id)
+        and (was.is_unassigned(id) or @get(id) == was.get(id))
         and @get(id)?.title == was.get(id)?.title
     }
   }
 
-  claim if succeeds { @is_in_transaction and @shows_own_numbers(block, waiting) }
+  claim if succeeds { @is_in_transaction and @shows_own_numbers(block, ids) }
   claim if succeeds {
     are_the_moves(result, self, was) and are_in_counting_order(result, block)
   }
@@ -232,7 +227,7 @@ pub fn Registry.assign_unassigned(edit self, block: Block) -> List<Move> {
   // They take their numbers by ascending ID, and no free number is left before any of them.
   claim if succeeds {
     every a: Id, b: Id {
-      if was.is_waiting(a) and was.is_waiting(b) and a < b {
+      if was.is_unassigned(a) and was.is_unassigned(b) and a < b {
         @place_in(block, a) < @place_in(block, b)
       }
     }
@@ -241,7 +236,7 @@ pub fn Registry.assign_unassigned(edit self, block: Block) -> List<Move> {
   claim if succeeds {
     every free: Number {
       if block.has(free) and @is_free(free, []) {
-        every id in waiting { @place_in(block, id) < block.place(free) }
+        every id in ids { @place_in(block, id) < block.place(free) }
       }
     }
   }

@@ -271,9 +271,7 @@ pub fn Registry.unassigned<E>(self, visit: fn(Id, Record) fails E) -> Size {
   }
 
   claim if succeeds {
-    every id: Id {
-      @get(id) is none or @get(id)?.number is not none or call_visit(id) returned _
-    }
+    every id: Id { not @is_unassigned(id) or call_visit(id) returned _ }
   }
 
   claim if succeeds { result == call_visit.calls.size }
@@ -281,9 +279,14 @@ pub fn Registry.unassigned<E>(self, visit: fn(Id, Record) fails E) -> Size {
   @visit_each(@unassigned_ids(), visit)
 }
 
-// The IDs of the entries that have no number, ascending.
+// The entry exists, and has no number.
+pub spec fn Registry.is_unassigned(self, id: Id) -> Bool {
+  @get(id) is some(record) and record.number is none
+}
+
+// The IDs of the unassigned entries, ascending.
 fn Registry.unassigned_ids(self) -> List<Id> {
-  claim every id: Id { result.has(id) == @is_waiting(id) }
+  claim every id: Id { result.has(id) == @is_unassigned(id) }
   claim every j in 0..result.size {
     every i in 0..j { result[i] < result[j] }
   }

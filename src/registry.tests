@@ -124,7 +124,7 @@ test "a pack that's refused changes nothing, and one with room pushes later entr
     == [Move { id: 3, from: "BIO-1", to: "BIO-2" }, Move { id: 2, from: "BIO-2", to: "BIO-3" }]
 }
 
-test "the waiting entries are numbered all together, or not at all" {
+test "the unassigned entries are numbered all together, or not at all" {
   var registry = with_moss_and_fern()
   expect registry.assign_unassigned(biology("BIO-9")) fails Refusal.no_transaction
 
@@ -140,7 +140,7 @@ test "the waiting entries are numbered all together, or not at all" {
     == [Move { id: 9, from: none, to: "BIO-3" }, Move { id: 10, from: none, to: "BIO-4" }]
 }
 
-test "the waiting entries step over a number that's held, so the commit isn't refused" {
+test "the unassigned entries step over a number that's held, so the commit isn't refused" {
   var registry = with_moss_and_fern()
   registry.begin()
   registry.put(1, Record { number: none, title: "Moss" })

@@ -49,7 +49,7 @@ last=9999999999999999
 } > expected
 expect_answers
 
-# As many again are waiting, and one word numbers them. Every other number is held, so they step
+# As many again are unassigned, and one word numbers them. Every other number is held, so they step
 # over those, and the commit finds no duplicate.
 {
   echo begin
