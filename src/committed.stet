@@ -122,19 +122,8 @@ pub fn State.check(self, changes: [Change]) -> Verdict {
   // P1: It accepts exactly when no two IDs end up with the same number.
   claim (result is :accepted(_)) == leaves_unique(@records, changes)
 
-  // P1: An acceptance gives the resulting records.
-  claim if result is :accepted(net) {
-    every id: Id {
-      resulting(@records, net, id) == applied(@records, changes, id)
-    }
-  }
-
-  // R7: It names just the IDs whose record differs.
-  claim if result is :accepted(net) {
-    every id: Id {
-      net.has(id) == (applied(@records, changes, id) != @records.get(id))
-    }
-  }
+  // P1, R7: An acceptance gives the resulting records, by naming just the IDs whose record differs.
+  claim if result is :accepted(net) { are_net_changes(@records, changes, net) }
 
   // P2: A refusal gives the least conflict.
   claim if result is :refused(conflict) { is_least_conflict(@records, changes, conflict) }
@@ -279,13 +268,7 @@ fn State.advance(edit self, net: NetChanges) {
 }
 
 fn net_changes(records: Map<Id, Record>, changes: [Change]) -> NetChanges {
-  claim every id: Id {
-    resulting(records, result, id) == applied(records, changes, id)
-  }
-
-  claim every id: Id {
-    result.has(id) == (applied(records, changes, id) != records.get(id))
-  }
+  claim are_net_changes(records, changes, result)
 
   var net = NetChanges()
   for at, change in changes {

@@ -11,10 +11,10 @@ pub spec fn has_number(record: Record?, number: Number) -> Bool {
   record is some(found) and found.number == number
 }
 
-// Each pair is less than every later one, so none is there twice.
-pub spec fn is_ascending(pairs: [Pair]) -> Bool {
-  every j in 0..pairs.size {
-    every i in 0..j { pairs[i] < pairs[j] }
+// Each item is less than every later one, so none is there twice.
+pub spec fn is_ascending<T: Exact + Ordered>(items: [T]) -> Bool {
+  every j in 0..items.size {
+    every i in 0..j { items[i] < items[j] }
   }
 }
 

@@ -214,9 +214,7 @@ pub fn Registry.get(self, id: Id) -> Record? {
 // Every holder of the number, ascending. There can only be several inside a transaction.
 pub fn Registry.find(self, number: Number) -> List<Id> {
   claim every id: Id { result.has(id) == has_number(@get(id), number) }
-  claim every j in 0..result.size {
-    every i in 0..j { result[i] < result[j] }
-  }
+  claim is_ascending(result)
 
   @range(number, number).map(((_, id)) => id)
 }
@@ -287,9 +285,7 @@ pub spec fn Registry.is_unassigned(self, id: Id) -> Bool {
 // The IDs of the unassigned entries, ascending.
 fn Registry.unassigned_ids(self) -> List<Id> {
   claim every id: Id { result.has(id) == @is_unassigned(id) }
-  claim every j in 0..result.size {
-    every i in 0..j { result[i] < result[j] }
-  }
+  claim is_ascending(result)
 
   var ids = @working.ids(@state)
   ids.retain(id => @get(id)?.number is none)
@@ -297,9 +293,7 @@ fn Registry.unassigned_ids(self) -> List<Id> {
 }
 
 fn Registry.visit_each<E>(self, ids: [Id], visit: fn(Id, Record) fails E) -> Size {
-  proved require every j in 0..ids.size {
-    every i in 0..j { ids[i] < ids[j] }
-  }
+  proved require is_ascending(ids)
 
   for at, id in ids {
     invariant every call_visit(earlier, _, _) returned _ { at == ids.size or earlier < ids[at] }

@@ -3,7 +3,7 @@
 import sorted { Entry, SortedMap }
 import ./committed { State, applied }
 import ./entry { Change, Id, Number, Record, max_id }
-import ./index { Pair, has_number }
+import ./index { Pair, has_number, is_ascending }
 
 pub type Transaction {
   pub readonly changes: List<Change> = [],               // The latest one to each ID.
@@ -81,10 +81,7 @@ proof fn only_change_is_applied(
 
 // The IDs of the working records, ascending.
 pub fn Transaction.ids(self, state: State) -> List<Id> {
-  claim every j in 0..result.size {
-    every i in 0..j { result[i] < result[j] }
-  }
-
+  claim is_ascending(result)
   claim every id: Id { result.has(id) == (@record(state, id) is not none) }
 
   var ids = state.records.keys()
@@ -109,7 +106,7 @@ pub fn Transaction.ids(self, state: State) -> List<Id> {
 
 // The working index pairs in order, which are all of them if there's no range.
 pub fn Transaction.pairs(self, state: State, range: NumberRange?) -> List<Pair> {
-  claim index.is_ascending(result)
+  claim is_ascending(result)
   claim every number: Number, id: Id {
     result.has((number, id))
       == (has_number(@record(state, id), number) and is_in_range(number, range))
@@ -122,7 +119,7 @@ pub fn Transaction.pairs(self, state: State, range: NumberRange?) -> List<Pair> 
 
 // The committed pairs of the IDs that the transaction hasn't changed.
 fn Transaction.kept_pairs(self, state: State, range: NumberRange?) -> List<Pair> {
-  claim index.is_ascending(result)
+  claim is_ascending(result)
   claim every number: Number, id: Id {
     result.has((number, id))
       == (state.holders.get(number) == id and not @positions.has(id) and is_in_range(number, range))
@@ -147,7 +144,7 @@ fn Transaction.kept_pairs(self, state: State, range: NumberRange?) -> List<Pair>
   spec var done = 0
   for holder in copy holders {
     invariant 0 <= done <= all.size and _rest.entries() == all[done..]
-    invariant index.is_ascending(pairs)
+    invariant is_ascending(pairs)
     invariant every pair in pairs { done == all.size or pair.0 < all[done].key }
     invariant every number: Number, id: Id {
       pairs.has((number, id))
@@ -163,7 +160,7 @@ fn Transaction.kept_pairs(self, state: State, range: NumberRange?) -> List<Pair>
 
 // The pairs of the records that the transaction has written.
 fn Transaction.new_pairs(self, range: NumberRange?) -> List<Pair> {
-  claim index.is_ascending(result)
+  claim is_ascending(result)
   claim every pair: Pair {
     result.has(pair) == (@written_pairs.has(pair) and is_in_range(pair.0, range))
   }
