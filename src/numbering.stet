@@ -32,6 +32,25 @@ pub spec fn Registry.shows_own_numbers(self, block: Block, ids: [Id]) -> Bool {
   }
 }
 
+// Even if these entries gave up their numbers, too few would be free in the block to give each one.
+pub spec fn Registry.shows_no_room(self, block: Block, ids: [Id]) -> Bool {
+  every numbers: List<Number> {
+    if are_distinct(numbers)
+        and every number in numbers { block.has(number) and @is_free(number, ids) } {
+      numbers.size < ids.size
+    }
+  }
+}
+
+// Every free number of the block comes after those of these entries.
+pub spec fn Registry.shows_none_free_before(self, block: Block, ids: [Id]) -> Bool {
+  every free: Number {
+    if block.has(free) and @is_free(free, []) {
+      every id in ids { @place_in(block, id) < block.place(free) }
+    }
+  }
+}
+
 // `get` gives the same titles, and the same records but for these entries.
 pub spec fn only_renumbers(now: Registry, was: Registry, ids: [Id]) -> Bool {
   every id: Id {
@@ -123,14 +142,7 @@ pub fn Registry.assign(edit self, block: Block, ids: [Id]) -> List<Move> {
   }
 
   // There's only no room if there's no way to give each of them a number.
-  claim if fails Refusal.no_room {
-    every numbers: List<Number> {
-      if are_distinct(numbers)
-          and every number in numbers { block.has(number) and was.is_free(number, ids) } {
-        numbers.size < ids.size
-      }
-    }
-  }
+  claim if fails Refusal.no_room { was.shows_no_room(block, ids) }
 
   claim if fails { identical(self, was) }
   claim if succeeds { @is_in_transaction and only_renumbers(self, was, ids) }
@@ -146,13 +158,7 @@ pub fn Registry.assign(edit self, block: Block, ids: [Id]) -> List<Move> {
     }
   }
 
-  claim if succeeds {
-    every free: Number {
-      if block.has(free) and @is_free(free, []) {
-        every id in ids { @place_in(block, id) < block.place(free) }
-      }
-    }
-  }
+  claim if succeeds { @shows_none_free_before(block, ids) }
 
   if not @is_in_transaction { fail Refusal.no_transaction }
 
@@ -199,14 +205,7 @@ pub fn Registry.assign_unassigned(edit self, block: Block) -> List<Move> {
   }
 
   // There's only no room if fewer numbers are free than entries are unassigned.
-  claim if fails Refusal.no_room {
-    every numbers: List<Number> {
-      if are_distinct(numbers)
-          and every number in numbers { block.has(number) and was.is_free(number, []) } {
-        numbers.size < ids.size
-      }
-    }
-  }
+  claim if fails Refusal.no_room { was.shows_no_room(block, ids) }
 
   claim if fails { identical(self, was) }
 
@@ -233,13 +232,7 @@ pub fn Registry.assign_unassigned(edit self, block: Block) -> List<Move> {
     }
   }
 
-  claim if succeeds {
-    every free: Number {
-      if block.has(free) and @is_free(free, []) {
-        every id in ids { @place_in(block, id) < block.place(free) }
-      }
-    }
-  }
+  claim if succeeds { @shows_none_free_before(block, ids) }
 
   @assign(block, @unassigned_ids())
 }
