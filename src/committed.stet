@@ -160,7 +160,8 @@ pub fn State.commit<E>(edit self, changes: [Change], save: fn(Seq, NetChanges) f
     @seq == if changes_nothing(was.records, changes) { was.seq } else { was.seq + 1 }
   }
 
-  // It's only full if it needs a SEQ past the limit.
+  // It's only full if it needs a SEQ past the limit. This claim and the next take that limit from
+  // SPEC.md, and not from `max_seq`, so that a slip in the constant breaks the proof.
   claim if succeeds and result is :full {
     was.seq == 999_999_999_999_999_999 and not changes_nothing(was.records, changes)
   }

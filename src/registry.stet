@@ -126,6 +126,7 @@ pub fn Registry.commit(edit self) -> Seq {
   claim (fails Refusal.duplicate(_)) == was.shows_duplicate()
   claim if fails Refusal.duplicate(conflict) { was.shows_least_conflict(conflict) }
 
+  // The limit is SPEC.md's, and not `max_seq`, so that a slip in the constant breaks the proof.
   claim (fails Refusal.full)
     == (not was.shows_duplicate()
       and was.shows_changes()
