@@ -1,27 +1,58 @@
 # Project entry unique index
 
-Keeps a science fair's entries in a folder, with a unique index on their project numbers. Uniqueness
-is only checked at commit, so numbers can be swapped within a transaction. It can also give numbers
-out from a block, such as BIO-1 to BIO-99. SPEC.md has the operations and the file formats, and
-NOTES.md what was decided where it's silent.
+This program keeps a science fair's entries in a folder, and makes sure that no two of them have the
+same project number. It only checks that when a transaction is committed, so a registrar can swap
+numbers freely on the way. It can also give numbers out from a block, such as BIO-1 to BIO-99.
+
+A registrar's application calls it as a library, and a command called the driver offers the same
+operations. SPEC.md describes them all, with the file formats. NOTES.md has the rules that must always
+hold, and what was decided where the spec is silent.
 
 ## Running it
-`stet build` writes the driver to tmp/main. It takes a folder, and reads operations from standard
-input:
+`stet build` writes the driver to tmp/main. It takes a folder, which it creates if need be, and answers
+each line of its standard input. Run these examples in order, with no tmp/fair at first.
 
-    $ printf 'begin\nput 1 bio-1 Moss\nput 2 BIO-2 Fern\ncommit\nlist\n' | tmp/main tmp/fair
+This adds two entries, each with an ID, a number and a title. A commit's answer counts the commits that
+have changed something.
+
+    $ printf '%s\n' begin 'put 1 BIO-1 Moss' 'put 2 BIO-2 Fern' commit | tmp/main tmp/fair
     ok
     ok
     ok
     ok 1
-    BIO-1 1
-    BIO-2 2
+
+This swaps their numbers. Both hold BIO-2 for a moment, which is fine until the commit.
+
+    $ printf '%s\n' begin 'put 1 BIO-2 Moss' 'put 2 BIO-1 Fern' commit list | tmp/main tmp/fair
+    ok
+    ok
+    ok
+    ok 2
+    BIO-1 2
+    BIO-2 1
     end 2
 
-`unassigned` lists the entries that need a number, `block` shows a block in counting order, and `next`
-gives its earliest free number. `assign` gives numbers out, and `pack` closes the gaps:
+This commit would leave entries 2 and 3 with the same number, so it's refused, and its whole
+transaction is dropped.
 
-    $ printf 'begin\nput 3 - Salt\nassign BIO-1 BIO-99 3\ndel 2\npack BIO-1 BIO-99\n' | tmp/main tmp/fair
+    $ printf '%s\n' begin 'put 3 BIO-1 Salt' commit list | tmp/main tmp/fair
+    ok
+    ok
+    error duplicate BIO-1 2 3
+    BIO-1 2
+    BIO-2 1
+    end 2
+
+Nothing is kept without a `commit`. A transaction that's still open when the input ends is dropped
+silently.
+
+## Giving numbers out
+An entry that's put with `-` for its number is unassigned, and `unassigned` lists those. `block` shows a
+block in counting order, and `next` gives its earliest free number. `assign` gives numbers out, and
+`pack` closes the gaps. Here entry 3 gets a number, and moves down when entry 1 withdraws:
+
+    $ printf '%s\n' begin 'put 3 - Salt' 'assign BIO-1 BIO-99 3' \
+        'del 1' 'pack BIO-1 BIO-99' commit | tmp/main tmp/fair
     ok
     ok
     moved 3 - BIO-3
@@ -29,14 +60,17 @@ gives its earliest free number. `assign` gives numbers out, and `pack` closes th
     ok
     moved 3 BIO-3 BIO-2
     end 1
+    ok 3
 
-`assign BIO-1 BIO-99 unassigned` numbers all the entries that are waiting, by ascending ID. Their
+`assign BIO-1 BIO-99 unassigned` numbers all the unassigned entries, by ascending ID. Their
 numbers are one run from the one that `next` gives, unless it meets a number that's held. Then it steps
 over that number, so that no two entries share it. For an unbroken run, give a FIRST that's past the
 block's last held number, or run `pack` first.
 
-An application calls the library, src/registry.stet. It isn't a package that `stet add` can take, so
-the application has to be built with these modules in its src/. This swaps those two numbers:
+## Using the library
+An application calls src/registry.stet. That isn't a package that `stet add` can take, so the
+application has to be built with these modules in its src/. If entry 1 holds BIO-1 and entry 2 holds
+BIO-2, this swaps their numbers:
 
     import ./entry { Record }
     import ./registry { Registry }
@@ -56,7 +90,7 @@ entries that it leaves alone.
 The operations on a block take a `Block`, which `Block.between(first, last)` in src/block.stet makes.
 It gives none for a bad block. A block's unused numbers cost no time, but `next` and `assign` step
 over the held ones from FIRST on, which takes about 40 ms for 100,000. So list many entries in one
-`assign`, and not in one each. `assign_unassigned(block)` numbers all the waiting entries. Like
+`assign`, and not in one each. `assign_unassigned(block)` numbers all the unassigned entries. Like
 `unassigned`, it looks through every entry to find them.
 
 ## While a folder is open
@@ -102,108 +136,53 @@ first, and the program can't prevent that. The last three can also come in a run
   `base` all of the old one's.
 
 ## What's proved
-The proofs cover the library's answers while a folder is open, and the order of its calls on files.
-That reopening gives back what was committed is only tested, and so are the driver's answers. Names
-such as P1 and R11 are SPEC.md's promises and rules.
+`stet prove` shows that you can rely on these answers from the library, while a folder is open:
+- **Numbers are unique.** No two committed entries hold the same number, even just after opening. A
+  commit is refused as a duplicate exactly when two entries would end up with one number, so a swap
+  never is. The refusal names the least such number and its two lowest holders.
+- **A transaction counts wholly or not at all.** A commit that succeeds makes current exactly what `get`
+  showed. One that fails, or an abort, leaves the committed entries as they were. `put` and `delete`
+  change only their own entry.
+- **Reads agree.** `list`, `range`, `find`, `block`, `dump` and `unassigned` give exactly the matching
+  entries that `get` shows, each once and in order.
+- **Numbers are given out in order.** A block has just the numbers that counting gives. `next` and
+  `assign` never pass over a free one, and `pack` keeps the entries in order and leaves no gap. Each
+  entry concerned gets a number of its own in the block, each move is reported, and no title or other
+  entry changes. Once `assign_unassigned` has succeeded, every entry has a number.
+- **Refusals have a reason.** Each `Refusal` only comes when the spec says, so `no-room` means that the
+  entries really don't fit. Only a duplicate changes anything, by dropping its transaction.
 
-The committed state (src/committed.stet, src/index.stet):
-- In every committed state, no two entries hold the same number, and the index has exactly the
-  records' numbers. That includes a state that was read from files (`State`).
-- P1, P2: The commit check accepts exactly when no two entries would end up with the same number.
-  It then gives just the records that would change. Otherwise it names the least such number, with
-  its two lowest holders (`State.check`).
-- P3: A commit step that's refused, or whose save fails, leaves the state unchanged. An accepted one
-  gives exactly the records from applying the changes, and raises SEQ by one exactly when they
-  differ. It's only `full` if it needs a SEQ past the limit. It saves once, with the new SEQ and the
-  net changes, if the records are to change, and otherwise not at all (`State.commit`).
-- P4: The index builder, which opening uses on the base, gives each assigned number's pair once, in
-  order, and nothing else (`pairs_of`).
+For files, what's proved is the order of the calls:
+- A commit of a change only succeeds once its line has been written and forced to storage. If either
+  step fails, it tries to cut the line off. A refused commit writes nothing.
+- A checkpoint forces its new base and renames it into place before it empties the log.
+- Neither writes until the check for others' changes has passed, or after an earlier write has failed.
+- Opening gets a lock before it touches a data file. It stops at any damage that it finds, before it has
+  changed a file. After that, the driver only changes a file in a commit or a checkpoint.
 
-The library's operations (src/registry.stet, src/transaction.stet):
-- Outside a transaction, `get` shows the committed records, which only a commit changes. So an
-  aborted or refused transaction leaves nothing behind.
-- `put` and `delete` change what `get` shows for their own ID, and for no other. `begin` and
-  `checkpoint` change nothing that it shows.
-- `list`, `range` and `find` give exactly the pairs or holders that `get` shows, each once and in
-  order, in a transaction or outside one. `dump` gives each entry once, by ascending ID, and counts
-  them.
-- A commit is refused as a duplicate exactly when `get` showed two IDs with one number, and it names
-  the least such number and its two lowest holders. If it succeeds, what `get` showed is committed.
-- A commit that changes something only succeeds once it has been added to the log, with the next SEQ
-  and just the records that differ. One that's refused, or changes nothing, writes nothing.
-- `no-transaction`, `in-transaction`, `absent`, `repeated` and `full` come exactly when the spec
-  says. They change no record, and leave any transaction open.
+It's also proved that, once the log's lines have been parsed, opening applies just those that the base
+lacks, and reports any that's out of sequence or can't be applied.
 
-Blocks (src/block.stet, src/numbering.stet):
-- R14: Two numbers make a block exactly when the first ends in a digit and counting from it reaches
-  the second. The block has just the numbers that counting gives, in that order.
-- `block` gives exactly the block's pairs that `get` shows, each once, in counting order and then by
-  ID. `unassigned` gives each entry that has no number once, by ascending ID, and counts them.
-- `next` gives the block's earliest free number, and none only if there's none.
-- `assign` and `pack` leave each entry concerned with a number in the block that no other entry holds.
-  They change no title and no other entry, and after a refusal nothing has changed. They report just
-  the entries whose number differs, with the old and the new, in counting order.
-- `assign` gives its numbers in the order listed, and leaves no free number before any of them. It's
-  only `no-room` if the block has fewer numbers that no unlisted entry holds than there are IDs.
-- R18: Once `assign_unassigned` has succeeded, no entry is without a number. One that had a number
-  keeps it, and no title changes. It follows the rules for `assign`, with the waiting entries listed
-  by ascending ID. In a transaction where none is waiting, it succeeds and moves nothing.
-- `pack` gives the block's numbers from FIRST on, in the order that `block` showed, so it leaves no
-  gap. It's `no-room` exactly when `block` showed more entries than the block has numbers.
-
-Replaying the log (`LogReader` in src/formats.stet), for the lines that it's given:
-- R11: A line is accepted exactly when it parses, its SEQ is in sequence, and either the base has it
-  or it can be applied. That takes at least one change, deleting only existing entries, and leaving
-  numbers unique. It's applied exactly when its SEQ is above the base's.
-- A log that ends below the base's SEQ is damage. Damage names the right line.
-
-The calls on files (src/folder.stet, src/main.stet):
-- R19: Opening only reads or tidies the data files, and only succeeds, once the system has given it an
-  exclusive lock. That the lock is on this folder, and lasts until it's closed, is only tested.
-- A commit writes its line once, where the last whole line was found to end, and only succeeds after
-  forcing it to storage. If writing or forcing fails, it tries to cut the line off.
-- A checkpoint saves the committed records before it empties the log. The order is proved: it forces
-  the new base, renames it and forces the folder, and then empties and forces the log. That the new
-  base holds every record is only tested.
-- R20: A commit only opens or writes the log, and a checkpoint only starts its new base, once the check
-  for others' changes has passed. That check changes no file. What it notices is only tested.
-- Once a commit or a checkpoint has failed on a file, no more lines or bases are written until the
-  folder is opened again.
-- Opening stops at any damage that it finds, and changes no file until the log has passed its last
-  check. That it reads all of `base` and `log`, and so finds all damage, is only tested.
-- Opening only cuts the log where its last whole line was found to end. After that, the driver only
-  changes a file in a commit or a checkpoint.
-- `log` or `base` only counts as missing if nothing has its name, not even a link. That's proved of
-  the look for the file. That opening stops at a file that it can't read is only tested.
-
-No proof rules out a panic or running out of memory. The proofs about files don't say which file a
-call is on, or what a crash leaves in it. `dump`, `unassigned` and the commit step hand their results
-to a callback. They're proved with this program's callbacks, up to the one-line helpers that make the
-call (`call_visit` and `call_save`).
+No proof rules out a panic or running out of memory, or says which file a call is on or what a crash
+leaves in it. `dump`, `unassigned` and the commit step hand their results to a callback. They're proved
+with this program's callbacks, up to the one-line helpers that make the call.
 
 ## What's only tested
-- P7, P5: The driver's answers, and the bytes of `log` and `base`, against a model of two tables,
-  across restarts and checkpoints (src/model.tests). Its runs have malformed lines, hundreds of
-  entries, crowded blocks that overlap, and the last SEQs. No proof covers parsing a command, the
-  order of its errors, calling the right operation, printing an answer, the exit codes, or the text
-  of a log line or a base.
-- Splitting a file into lines, finding where the log's last whole line ends, reading a base's
-  records, and recognizing a wrong form or CRC. Each file is tried with damage at every byte of its
-  lines (src/folder.tests, src/formats.tests).
-- That a commit or a checkpoint succeeds when the disk works. The claims let any write fail.
-- P6: Kills, power cuts and failing disks on a simulated machine, apart and together, and a log
-  that's cut at every byte (src/crashes.tests). src/power.tests has a power cut at each moment after
-  each single disk error or kill. test/kill.sh kills the real program.
-- R19: A second opening is refused and changes no file, and no answered commit is lost, with
-  registries and tasks in one program, and with two drivers (src/lock.tests, test/sharing.sh).
-- R20: A write is refused, and changes no file, after each kind of change to `base`, `log` or the
-  folder, and still works after a harmless one (src/meddling.tests, test/sharing.sh).
-- R21: No commit or checkpoint changes a hard-linked copy (the same two files).
-- A failed open, lock, write, sync, cut, rename or removal writes at most the driver's one line
-  (test/errors.sh, which needs strace).
-- 300,000 of the longest entries in one transaction (test/large.sh).
-- The time that a block takes: 100,000 entries are assigned in one line, by their IDs and by
-  `unassigned`, and packed, in a block of sixteen digits (test/blocks.sh).
+`stet test --scripts` runs the tests in src/, and the scripts in test/, which try the built driver.
+- **Reopening gives back what was committed, and the driver answers correctly.** Its answers and the
+  bytes of both files are compared with a simple model, across restarts and checkpoints
+  (src/model.tests). No proof covers reading a command, the order of its errors, printing an answer or
+  the exit codes (src/main.tests), or that a write succeeds when the disk works.
+- **A crash loses no answered commit.** Kills, power cuts and failing disks are simulated, apart and
+  together (src/crashes.tests, src/power.tests), and test/kill.sh kills the real program.
+- **Opening finds all damage,** and where a torn write begins, and stops at a file that it can't read.
+  Each file is tried with damage at every byte of its lines (src/folder.tests, src/formats.tests).
+- **The lock keeps others out** of this folder until it's closed (src/lock.tests, test/sharing.sh).
+- **The check before a write notices** changed files, a replaced folder and a hard-linked log, and lets
+  harmless changes pass (src/meddling.tests, test/sharing.sh).
+- **A failed call on a file writes at most the driver's one line** (test/errors.sh, which needs strace).
+- **Large fairs work.** test/large.sh commits 300,000 of the longest entries at once, and test/blocks.sh
+  assigns and packs 100,000 in a block of sixteen digits.
 
 ## What's checked as it runs
 The limits on IDs, numbers and titles are in their types, and are checked as each value is made. An
