@@ -159,6 +159,25 @@ test "after a failed sync, the next run's commits outlast a power cut" {
   expect Fs.files["d/log"] == (line(1) + line(2)).bytes
 }
 
+// Cutting the line off closes the log's handle, but the failed folder keeps it until it's dropped.
+test "dropping a folder whose commit failed closes its own files, and none that were opened since" {
+  var failed = open("d")
+  failed.folder.append(1, addition(1))
+  if each(true, false) { Fs.free_bytes = 5 } else { Fs.failing_syncs = 1 }
+  expect failed.folder.append(2, addition(2)) fails :log
+
+  Fs.free_bytes = 1000
+  var other = open("e")
+  other.folder.append(1, addition(1))
+  _ = take failed
+  other.folder.append(2, addition(2))
+  expect Fs.files["e/log"] == (line(1) + line(2)).bytes
+  expect open("e") fails FolderInUse {}
+
+  _ = take other
+  expect Fs.open_count() == 0
+}
+
 // These make a line of the log that spans many blocks of the disk.
 fn long_additions() -> NetChanges {
   Map.of(
